@@ -1,0 +1,59 @@
+// The filter as it's described, with a Bool for each bit and exact arithmetic.
+fn plain_positions(id: PieceId, filter: Filter) -> List<Int> {
+  hash = i128(splitmix.mix(id ^ splitmix.mix(filter.seed)))
+  (word, half) = (i128(1) << 64, i128(1) << 32)
+  step = hash % half * half + hash / half
+  List.filled_by(filter.probes, probe => {
+    Int((hash + i128(probe) * step) % word * i128(8 * filter.bits.size) / word)
+  })
+}
+
+type SmallSize = Int where 1 <= it <= 40
+
+test "matches a plain version" (ids: List<PieceId>, other: PieceId, size: SmallSize, seed: u64) {
+  filter = build(ids, size, seed)
+  var expected = List.filled(8 * size, false)
+  for id in ids {
+    for at in plain_positions(id, filter) { expected[at] = true }
+  }
+
+  expect List.filled_by(8 * size, at => (filter.bits[at / 8] >> (at % 8)) & 1 == 1) == expected
+  expect filter.keeps(other) == plain_positions(other, filter).all(at => expected[at])
+}
+
+fn ids_between(first: Size, end: Size) -> List<PieceId> {
+  List.filled_by(end - first, i => u64(first + i))
+}
+
+test "every id is kept, however small the filter" {
+  ids = ids_between(0, 1000)
+  filter = build(ids, each(1, 2, 7, 125, 4000), 5)
+  expect ids.all(id => filter.keeps(id))
+}
+
+test "a filter of no ids keeps nothing" (id: PieceId, seed: u64) {
+  expect not build([], 1, seed).keeps(id)
+}
+
+test "mistakes are about as common as the estimate says" {
+  size = each(125, 250, 500, 1000, 2000)  // These give a piece from half a bit to eight.
+  filter = build(ids_between(0, 2000), size, 1)
+  measured = F64(ids_between(2000, 22_000).count(id => filter.keeps(id))) / 20_000.0
+  expect (measured / false_keep_rate(2000, size) - 1.0).abs() < 0.15
+}
+
+test "the estimate is the textbook's: 1% at 9.6 bits for each piece" {
+  expect best_probes(1000, 1200) == 7
+  expect false_keep_rate(1000, 1200).to_fixed(3) == "0.010"
+}
+
+test "another seed makes its mistakes on other ids" {
+  live = ids_between(0, 2000)
+  var garbage = ids_between(2000, 22_000)
+  for seed in 0..3 {
+    before = garbage.size
+    filter = build(live, 750, u64(seed))
+    garbage.retain(id => filter.keeps(id))
+    expect before / 5 < garbage.size < before * 3 / 10  // Three bits for each piece keep 24%.
+  }
+}
