@@ -1,0 +1,96 @@
+import ./bloom
+import ./message { Terms }
+
+fn at(seconds: Int) -> Moment { Moment.from_seconds(seconds) }
+
+// A list for node 7 that spares what's stored from second 100 on, and expires at second 200.
+fn list_of(live: [PieceId], round: Round = 1) -> KeepList {
+  terms = Terms { round, spare_from: at(100), expires: at(200) }
+  KeepList { node: 7, terms, filter: bloom.build(live, 64, u64(round)) }
+}
+
+fn node_with(pieces: [PieceId]) -> Node {
+  var node = Node(7)
+  for piece in pieces { node.store(piece, at(0)) }
+  node
+}
+
+fn Node.held(self) -> List<PieceId> { @pieces.keys().sorted() }
+
+test "a sweep discards the old pieces that aren't listed" {
+  var node = node_with([1, 2, 3, 4])
+  expect node.receive(message.encode(list_of([2, 4])), at(150)) == :accepted
+  expect node.sweep(10, at(150)).sorted() == [1, 3]
+  expect node.held() == [2, 4]
+}
+
+test "a piece is spared from exactly the list's time" {
+  var node = Node(7)
+  node.store(1, at(100) - 1us)
+  node.store(2, at(100))
+  expect node.receive(message.encode(list_of([])), at(150)) == :accepted
+  expect node.sweep(10, at(150)) == [1]
+}
+
+test "a piece that's reattached during a sweep is spared, or else uploaded again" {
+  var node = node_with([1, 2, 3, 4])
+  expect node.receive(message.encode(list_of([])), at(150)) == :accepted
+  expect node.sweep(1, at(150)) == [4]
+  node.store(1, at(151))
+  node.store(4, at(151))
+  expect node.sweep(10, at(152)) == [3, 2]
+  expect node.held() == [1, 4]
+}
+
+test "a list that's refused deletes nothing" {
+  good = message.encode(list_of([]))
+  for_another = message.encode(KeepList { ..list_of([]), node: 8 })
+  var node = node_with([1, 2])
+  expect node.receive(good[1..], at(150)) == :damaged
+  expect node.receive(for_another, at(150)) == :misaddressed
+  expect node.receive(good, at(200)) == :outdated
+  expect node.sweep(10, at(150)).is_empty() and node.held() == [1, 2]
+}
+
+test "a repeated or earlier round is outdated, whatever the clock says" {
+  var node = node_with([1, 2])
+  expect node.receive(message.encode(list_of([1, 2], round: 2)), at(150)) == :accepted
+  expect node.receive(message.encode(list_of([], round: each(1, 2))), at(150)) == :outdated
+  expect node.sweep(10, at(150)).is_empty()
+}
+
+test "a sweep ends for good when its list expires" {
+  var node = node_with([1, 2, 3])
+  expect node.receive(message.encode(list_of([])), at(150)) == :accepted
+  expect node.sweep(1, at(200) - 1us) == [3]
+  expect node.sweep(1, at(200)).is_empty()
+  expect node.sweep(10, at(150)).is_empty() and node.held() == [1, 2]
+}
+
+type FewIds = u64 where it < 12
+type FewPieces = Int where 0 <= it <= 3
+type Step = store(FewIds) | sweep(FewPieces)
+
+test "uploads between a sweep's steps make it miss nothing" (
+  held: List<FewIds>,
+  live: List<FewIds>,
+  steps: List<Step>,
+) {
+  var node = node_with(held.map(id => u64(id)))
+  list = list_of(live.map(id => u64(id)))
+  var expected = Set.of(node.held().filter(id => list.filter.keeps(id)))
+  expect node.receive(message.encode(list), at(150)) == :accepted
+
+  for step in steps {
+    match step {
+      :store(id) => {
+        node.store(id, at(150))
+        expected.add(id)
+      }
+      :sweep(count) => expect node.sweep(count, at(150)).size <= count
+    }
+  }
+
+  _ = node.sweep(node.unswept, at(150))
+  expect node.held() == expected.keys().sorted()
+}
