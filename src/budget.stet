@@ -1,0 +1,70 @@
+// Divides a round's bytes among the nodes, so as to remove as much garbage as it can.
+//
+// The bytes go out in small steps, each to the node where it should remove the most for its cost.
+// A filter with much less than one bit for each live piece keeps nearly everything, so a node's
+// first step is a whole bit. On a tight budget, the nodes then take turns at getting a useful
+// filter, where an even split would give them all a useless one.
+import ./bloom { TableSize, max_table_bytes }
+import ./message { overhead }
+
+// A filter stops growing once it's expected to miss less than this many pieces.
+const negligible_garbage = 0.01
+
+// How many of a node's pieces were marked, and how many weren't.
+pub data Census { live: Size, garbage: Size }
+
+// A bid to grow a node's table to `size`. Its worth is the garbage that each byte should remove.
+data Bid { node: Size, size: TableSize, worth: F64 }
+
+// Returns the size of each node's table, or none if it gets no message.
+pub fn divide(budget: Size, nodes: [Census]) -> List<TableSize?> {
+  claim result.size == nodes.size
+  claim result.sum(size => message_size(size)) <= budget
+
+  var sizes: List<TableSize?> = List.filled(nodes.size, none)
+  var left: Size = budget
+  var bids = Heap<Bid>()
+  for node, census in nodes {
+    if next_bid(node, census, none, left) is some(bid) { bids.push(bid, is_better) }
+  }
+
+  while bids.pop(is_better) is some(bid) {
+    // Other nodes may have taken the bytes since this bid was made. Then it bids again, for less.
+    cost = message_size(bid.size) - message_size(sizes[bid.node])
+    if cost <= left {
+      sizes[bid.node] = bid.size
+      left -= cost
+    }
+
+    if next_bid(bid.node, nodes[bid.node], sizes[bid.node], left) is some(next) {
+      bids.push(next, is_better)
+    }
+  }
+
+  sizes
+}
+
+pub fn message_size(table: TableSize?) -> Size {
+  if table is some(size) { overhead + size } else { 0 }
+}
+
+fn is_better(a: Bid, b: Bid) -> Bool { a.worth > b.worth }
+
+// Returns none if the node needs nothing more, or if `left` can't buy it anything.
+fn next_bid(node: Size, census: Census, has: TableSize?, left: Size) -> Bid? {
+  missed = expected_misses(census, has)
+  if missed < negligible_garbage { return none }
+
+  // The first step gives each live piece a bit, and each later one a quarter of a bit more.
+  step = max(census.live.ceil_div(if has is none { 8 } else { 32 }), 1)
+  affordable = message_size(has) + left - overhead
+  size = try TableSize.of(min((has else 0) + step, min(affordable, max_table_bytes)))
+  cost = message_size(size) - message_size(has)
+  if cost <= 0 { return none }
+  Bid { node, size, worth: (missed - expected_misses(census, size)) / F64(cost) }
+}
+
+fn expected_misses(census: Census, table: TableSize?) -> F64 {
+  size = table else return F64(census.garbage)
+  F64(census.garbage) * bloom.false_keep_rate(census.live, size)
+}
