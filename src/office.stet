@@ -1,0 +1,100 @@
+// Turns a finished marking into the round's messages.
+import parallel
+import ./bloom { PieceId, TableSize }
+import ./budget { Census }
+import ./catalog { Catalog }
+import ./marking { Marking }
+import ./message { KeepList, NodeId, Round, Terms }
+import ./node { may_discard }
+
+pub data Plan {
+  round: Round,
+  began: Moment,          // when marking began, by the office's clock
+  next_begins: Moment,    // when the next round's marking will
+  clock_error: Duration,  // the most that a node's clock may differ from the office's
+  budget: Size,
+  seed: u64,  // the same in every round
+}
+
+// Returns the message for each node, which is empty if it gets none. `stored` says how many pieces
+// each node holds.
+pub fn messages(plan: Plan, catalog: Catalog, marking: Marking, stored: [Size]) -> List<List<u8>> {
+  require marking.untraced == 0
+  claim result.size == stored.size
+  claim result.sum(bytes => bytes.size) <= plan.budget
+  claim every node, bytes in result {
+    bytes.is_empty()
+      or (message.decode(bytes) is some(list)
+        and list.node == node
+        and list.terms == plan.terms()
+        and list.filter.seed == plan.hash_seed()
+        and every piece, is_marked in marking.marks {
+          if is_marked and catalog.homes[piece] == node { list.filter.keeps(u64(piece)) }
+        })
+  }
+
+  live = marking.by_node(catalog, stored.size)
+  census = List.filled_by(stored.size, node => {
+    Census { live: live[node].size, garbage: stored[node] - live[node].size }
+  })
+
+  sizes = budget.divide(plan.budget, census)
+  parallel.filled_by(stored.size, node => message_for(plan, u32(node), live[node], sizes[node]))
+}
+
+fn message_for(plan: Plan, node: NodeId, live: [PieceId], table: TableSize?) -> List<u8> {
+  claim result.size == budget.message_size(table)
+  claim result.is_empty()
+    or (message.decode(result) is some(list)
+      and list.node == node
+      and list.terms == plan.terms()
+      and list.filter.seed == plan.hash_seed()
+      and every piece in live { list.filter.keeps(piece) })
+
+  size = table else return []
+  filter = bloom.build(live, size, plan.hash_seed())
+  message.encode(KeepList { node, terms: plan.terms(), filter })
+}
+
+// Both times are moved earlier, to suit a node whose clock is as slow as it may be.
+pub fn Plan.terms(self) -> Terms {
+  Terms { round: @round, spare_from: @began - @clock_error, expires: @next_begins - @clock_error }
+}
+
+pub fn Plan.hash_seed(self) -> u64 { @seed +% u64(@round) }
+
+pub proof fn hashing_changes(a: Plan, b: Plan) {
+  require a.seed == b.seed, a.round != b.round
+  claim a.hash_seed() != b.hash_seed()
+}
+
+// Whether a node's clock may show `clock` when the office's shows `time`.
+spec fn may_show(plan: Plan, time: Moment, clock: Moment) -> Bool {
+  (clock.micros() - time.micros()).abs() <= plan.clock_error.micros()
+}
+
+// A piece that's stored once marking has begun is spared, whatever the filter says of it.
+pub proof fn recent_piece_is_spared(
+  plan: Plan,
+  list: KeepList,
+  piece: PieceId,
+  time: Moment,
+  stored: Moment,
+  clock: Moment,
+) {
+  require list.terms == plan.terms(), time >= plan.began, may_show(plan, time, stored)
+  claim not may_discard(list, piece, stored, clock)
+}
+
+// Once the next round has begun, this round's list can't discard anything.
+pub proof fn outdated_list_discards_nothing(
+  plan: Plan,
+  list: KeepList,
+  piece: PieceId,
+  time: Moment,
+  stored: Moment,
+  clock: Moment,
+) {
+  require list.terms == plan.terms(), time >= plan.next_begins, may_show(plan, time, clock)
+  claim not may_discard(list, piece, stored, clock)
+}

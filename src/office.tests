@@ -1,0 +1,50 @@
+fn plan(round: Round, budget: Size) -> Plan {
+  Plan {
+    round,
+    began: Moment.from_seconds(1000),
+    next_begins: Moment.from_seconds(2000),
+    clock_error: 30s,
+    budget,
+    seed: 9,
+  }
+}
+
+// Three nodes hold 30 pieces each. Pieces 0 to 39 are live, and 40 to 89 are garbage.
+fn sample_messages(plan: Plan) -> List<List<u8>> {
+  var catalog = Catalog()
+  draft = catalog.open_draft()
+  live = catalog.register(List.filled_by(40, piece => u32(piece % 3)))
+  _ = catalog.register(List.filled_by(50, i => u32((40 + i) % 3)))
+  catalog.attach(draft, live)
+  var marking = Marking(catalog)
+  marking.trace(catalog, 1)
+  messages(plan, catalog, marking, [30, 30, 30])
+}
+
+fn decoded(bytes: [u8]) -> KeepList { message.decode(bytes) else panic("it's undamaged") }
+
+test "each node gets a list of its own live pieces, with times that allow for its clock" {
+  for id, bytes in sample_messages(plan(4, 1000)) {
+    list = decoded(bytes)
+    expect list.node == id
+    expect list.terms == Terms {
+      round: 4,
+      spare_from: Moment.from_seconds(970),
+      expires: Moment.from_seconds(1970),
+    }
+
+    for piece in id..90 by 3 { expect list.filter.keeps(u64(piece)) == (piece < 40) }
+  }
+}
+
+test "small budgets are kept to, and used" {
+  budget = each(0..200)
+  spent = sample_messages(plan(1, budget)).sum(bytes => bytes.size)
+  expect budget - 46 < spent <= budget
+}
+
+test "the same pieces get other bits in the next round" {
+  first = decoded(sample_messages(plan(1, 1000))[0]).filter
+  second = decoded(sample_messages(plan(2, 1000))[0]).filter
+  expect first.bits.size == second.bits.size and first.bits != second.bits
+}
