@@ -1,0 +1,109 @@
+// The simulated city: the office's catalog, the nodes and their clocks, and the truth about which
+// pieces are live. Times here are the office's, and each node is told what its own clock shows.
+import parallel
+import ./bloom { PieceId }
+import ./catalog { Attachment, Catalog, SubmissionId }
+import ./message { NodeId }
+import ./node { Node, Verdict }
+
+pub type NodeCount = Int where 1 <= it <= 0xffff_ffff  // A message names its node in 32 bits.
+
+// This is kept by counting references, apart from marking, so that it can judge the sweeps. Neither
+// the office nor a node ever reads it.
+type Usage = live(holders: Size) | orphaned(since: Moment)
+
+type Site { node: Node, clock_offset: Duration = 0s }
+
+pub type City {
+  pub readonly catalog: Catalog = Catalog(),
+  sites: List<Site>,
+  usage: List<Usage> = [],  // for each piece id
+}
+
+// What a node holds. Garbage is `missed` if it dates from before a round, and otherwise `fresh`.
+pub data Holdings { live: Size = 0, missed: Size = 0, fresh: Size = 0 }
+
+// What a node discarded. The `lost` ones were live, which must never happen.
+pub data Discards { garbage: Size = 0, lost: Size = 0 }
+
+pub fn City.new(nodes: NodeCount) -> City {
+  City { sites: List.filled_by(nodes, id => Site { node: Node(u32(id)) }) }
+}
+
+pub fn City.node_count(self) -> Size { @sites.size }
+
+pub fn City.set_clock(edit self, node: NodeId, offset: Duration) {
+  @sites[node].clock_offset = offset
+}
+
+pub fn City.open_draft(edit self) -> SubmissionId { @catalog.open_draft() }
+
+// Attaches a new file, with a piece on each of `homes`.
+pub fn City.upload(edit self, draft: SubmissionId, homes: [NodeId], time: Moment) {
+  attachment = @catalog.register(homes)
+  @usage.grow_to(attachment.end, :orphaned(time))
+  @attach(draft, attachment, time)
+}
+
+// Every way of attaching comes through here, since marking relies on the pieces being stored anew.
+pub fn City.attach(edit self, draft: SubmissionId, attachment: Attachment, time: Moment) {
+  @catalog.attach(draft, attachment)
+  for piece in attachment.first..attachment.end {
+    edit site = @sites[@catalog.homes[piece]]
+    site.node.store(u64(piece), time + site.clock_offset)
+    @usage[piece] = if @usage[piece] is :live(holders) { :live(holders + 1) } else { :live(1) }
+  }
+}
+
+pub fn City.publish(edit self, draft: SubmissionId) { @catalog.publish(draft) }
+
+pub fn City.withdraw(edit self, draft: SubmissionId, time: Moment) {
+  @catalog.withdraw(draft)
+  for attachment in @catalog.submissions[draft].attachments {
+    for edit usage in @usage[attachment.first..attachment.end] {
+      :live(holders) = usage else panic("a draft's pieces are live")
+      usage = if holders > 1 { :live(holders - 1) } else { :orphaned(time) }
+    }
+  }
+}
+
+// Returns how many pieces each node has, which is all that the office learns from the nodes.
+pub fn City.stored_counts(self) -> List<Size> { @sites.map(site => site.node.pieces.size) }
+
+pub fn City.deliver(edit self, node: NodeId, bytes: [u8], time: Moment) -> Verdict {
+  edit site = @sites[node]
+  site.node.receive(bytes, time + site.clock_offset)
+}
+
+// Has each node do a share of its sweep, so as to finish in `steps_left` such steps.
+pub fn City.sweep(edit self, steps_left: Size, time: Moment) -> List<Discards> {
+  require steps_left > 0
+
+  one_each = List.filled_by(@sites.size + 1, bound => bound)
+  parallel.map_parts(edit @sites, one_each, (_, edit part) => {
+    edit site = part[0]
+    discarded = site.node.sweep(site.node.unswept.ceil_div(steps_left), time + site.clock_offset)
+    lost = discarded.count(piece => @usage[Int(piece)] is :live(_))
+    Discards { garbage: discarded.size - lost, lost }
+  })
+}
+
+// Looks at every piece on every node.
+pub fn City.audit(self, round_began: Moment) -> List<Holdings> {
+  parallel.map(@sites, site => {
+    var holdings = Holdings {}
+    for piece, _ in site.node.pieces {
+      match @usage[Int(piece)] {
+        :live(_) => holdings.live += 1
+        :orphaned(since) if since < round_began => holdings.missed += 1
+        :orphaned(_) => holdings.fresh += 1
+      }
+    }
+
+    holdings
+  })
+}
+
+pub fn City.holds(self, node: NodeId, piece: PieceId) -> Bool {
+  @sites[node].node.pieces.has(piece)
+}

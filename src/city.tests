@@ -1,0 +1,90 @@
+import ./marking { Marking }
+import ./office { Plan }
+
+fn at(seconds: Int) -> Moment { Moment.from_seconds(seconds) }
+
+// Marking begins at second 1,000, and clocks are said to be within a minute.
+const plan = Plan {
+  round: 1,
+  began: at(1000),
+  next_begins: at(2000),
+  clock_error: 1m,
+  budget: 1000,
+  seed: 0,
+}
+
+// One node, which has the pieces 0 and 1 of a withdrawn draft, and piece 2 of an open one.
+fn small_city() -> City {
+  var city = City(1)
+  for homes in [[u32(0), 0][..], [u32(0)][..]] {
+    draft = city.open_draft()
+    city.upload(draft, homes, at(0))
+  }
+
+  city.withdraw(0, at(0))
+  city
+}
+
+fn City.mark(self) -> List<u8> {
+  var marking = Marking(@catalog)
+  marking.trace(@catalog, marking.untraced)
+  office.messages(plan, @catalog, marking, @stored_counts())[0]
+}
+
+fn City.sweep_against(edit self, bytes: [u8]) -> Discards {
+  expect @deliver(0, bytes, at(1100)) == :accepted
+  @sweep(1, at(1100))[0]
+}
+
+test "a withdrawn draft's pieces are garbage until they're swept" {
+  var city = small_city()
+  expect city.audit(at(1000)) == [Holdings { live: 1, missed: 2 }]
+  expect city.sweep_against(city.mark()) == Discards { garbage: 2 }
+  expect city.audit(at(1000)) == [Holdings { live: 1 }]
+
+  city.withdraw(1, at(1200))
+  expect city.audit(at(1000)) == [Holdings { fresh: 1 }]
+}
+
+test "a shared attachment is live until its last holder is withdrawn" {
+  var city = small_city()
+  other = city.open_draft()
+  city.attach(other, city.catalog.submissions[1].attachments[0], at(1))
+  city.withdraw(1, at(2))
+  expect city.audit(at(1000))[0].live == 1
+  city.withdraw(other, at(3))
+  expect city.audit(at(1000))[0].live == 0
+}
+
+// Marking has passed the open draft when it gets the withdrawn draft's attachment and a new one.
+fn race_with_marking(clock_offset: Duration) -> Discards {
+  var city = small_city()
+  city.set_clock(0, clock_offset)
+  bytes = city.mark()
+  city.attach(1, city.catalog.submissions[0].attachments[0], plan.began)
+  city.upload(1, [0], plan.began)
+  city.sweep_against(bytes)
+}
+
+test "what's attached as marking begins is spared, at either limit of the clock error" {
+  expect race_with_marking(each(-1m, 0s, 1m)) == Discards {}
+}
+
+test "a clock that's slower than stated loses pieces, and that's noticed" {
+  expect race_with_marking(-1m - 1us) == Discards { lost: 3 }
+}
+
+test "a list is outdated when the next round begins, even on the slowest clock" {
+  var city = small_city()
+  city.set_clock(0, -1m)
+  bytes = city.mark()
+  expect city.deliver(0, bytes, plan.next_begins) == :outdated
+  expect city.sweep(1, plan.next_begins) == [Discards {}]
+}
+
+test "reattaching a swept attachment uploads it again" {
+  var city = small_city()
+  expect city.sweep_against(city.mark()).garbage == 2 and not city.holds(0, 0)
+  city.attach(1, city.catalog.submissions[0].attachments[0], at(1200))
+  expect city.holds(0, 0) and city.audit(at(1000)) == [Holdings { live: 3 }]
+}
