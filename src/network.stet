@@ -1,0 +1,47 @@
+// Carries the office's messages to the nodes, and mishandles some of them.
+import random { Rng }
+import ./message { NodeId }
+import ./residents { Percent }
+
+pub data Delivery { to: NodeId, bytes: List<u8> }
+
+type Fault = flipped_bit | cut_short | wrong_node | delayed | dropped
+
+pub type Network { rng: Rng, faults: Percent, delayed: List<Delivery> = [] }
+
+pub fn Network.new(take rng: Rng, faults: Percent) -> Network { Network { rng, faults } }
+
+// Takes a message for each node, or an empty one for none, and returns those that arrive now.
+pub fn Network.carry(edit self, take messages: List<List<u8>>) -> List<Delivery> {
+  node_count = messages.size
+  var arrived = List<Delivery>()
+  for node, bytes in take messages {
+    if bytes.is_empty() { continue }
+    var delivery = Delivery { to: u32(node), bytes }
+    match @next_fault() {
+      none => {}
+      some(:flipped_bit) => {
+        at = @rng.below(8 * delivery.bytes.size)
+        delivery.bytes[at / 8] ^= u8(1) << (at % 8)
+      }
+      some(:cut_short) => delivery.bytes.truncate(@rng.below(delivery.bytes.size))
+      some(:wrong_node) => delivery.to = u32((node + 1) % node_count)
+      some(:delayed) => {
+        @delayed.push(delivery)
+        continue
+      }
+      some(:dropped) => continue
+    }
+
+    arrived.push(delivery)
+  }
+
+  arrived
+}
+
+// Returns the messages that `carry` held back.
+pub fn Network.take_delayed(edit self) -> List<Delivery> { replace(edit @delayed, []) }
+
+fn Network.next_fault(edit self) -> Fault? {
+  if @rng.below(100) < @faults { @rng.choice(Fault.all) } else { none }
+}

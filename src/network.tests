@@ -1,0 +1,24 @@
+test "a sound network delivers each message to its node" {
+  var network = Network(random.new(1), 0)
+  expect network.carry([[1], [], [2, 3]])
+    == [Delivery { to: 0, bytes: [1] }, Delivery { to: 2, bytes: [2, 3] }]
+  expect network.take_delayed().is_empty()
+}
+
+test "a wholly faulty network has every kind of fault, and delivers nothing properly" {
+  var network = Network(random.new(1), 100)
+  var seen = Set<Fault>()
+  for _ in 0..100 {
+    arrived = network.carry([[0, 0], []])
+    seen.add(match (arrived[..], network.take_delayed()[..]) {
+      ([], []) => :dropped
+      ([], [late]) if late == Delivery { to: 0, bytes: [0, 0] } => :delayed
+      ([one], []) if one == Delivery { to: 1, bytes: [0, 0] } => :wrong_node
+      ([one], []) if one.bytes.size < 2 => :cut_short
+      ([one], []) if one.bytes.load_le16(0).count_ones() == 1 => :flipped_bit
+      else => panic("that isn't one of the faults")
+    })
+  }
+
+  expect seen == Set.of(Fault.all)
+}
