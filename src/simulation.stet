@@ -1,0 +1,130 @@
+// Runs the rounds. A round is cut into ticks, and residents are active in all of them:
+//
+//   first quarter   the office marks, and then sends its messages
+//   second quarter  the nodes sweep
+//   second half     slack, so that a sweep ends before its list expires, even on a fast clock
+import random { Rng }
+import ./city { City, Holdings, NodeCount }
+import ./marking { Marking }
+import ./message { Round }
+import ./network { Delivery, Network }
+import ./node { Verdict }
+import ./office { Plan }
+import ./residents { Percent, Residents }
+
+const ticks_per_phase = 8
+const ticks_per_round = 4 * ticks_per_phase
+
+pub data Scenario {
+  nodes: NodeCount,
+  submissions: Size,  // before the first round
+  activity: Size,     // submissions in each round
+  withdrawn: Percent,
+  budget: Size,
+  interval: Duration,
+  clock_error: Duration,
+  faults: Percent,
+  seed: u64,
+}
+
+// What happened to one node in a round, and what it held at the end.
+pub data Outcome {
+  sent_bytes: Size = 0,
+  verdicts: List<Verdict> = [],  // on the messages that reached it
+  discarded: Size = 0,           // garbage
+  lost: Size = 0,                // live pieces that it discarded
+  holdings: Holdings = Holdings {},
+}
+
+pub type Simulation {
+  scenario: Scenario,
+  pub readonly city: City,
+  residents: Residents,
+  network: Network,
+  clock_rng: Rng,
+  round: Round = 0,
+}
+
+// Each part draws its own random numbers, so a seed gives the same city under any budget or faults.
+pub fn Simulation.new(scenario: Scenario) -> Simulation {
+  var city = City(scenario.nodes)
+  var residents = Residents(random.stream(scenario.seed, 0), scenario.withdrawn)
+  for _ in 0..scenario.submissions { residents.visit(edit city, Moment.epoch()) }
+
+  network = Network(random.stream(scenario.seed, 1), scenario.faults)
+  Simulation { scenario, city, residents, network, clock_rng: random.stream(scenario.seed, 2) }
+}
+
+// Returns an Outcome for each node.
+pub fn Simulation.run_round(edit self) -> List<Outcome> {
+  @round += 1
+  plan = @plan()
+  var outcomes = List.filled(@scenario.nodes, Outcome {})
+  @deliver(@network.take_delayed(), plan.began, edit outcomes)
+
+  var marking = Marking(@city.catalog)
+  for tick in 0..ticks_per_phase {
+    marking.trace(@city.catalog, marking.untraced.ceil_div(ticks_per_phase - tick))
+    @pass_tick(plan, tick)
+  }
+
+  messages = office.messages(plan, @city.catalog, marking, @city.stored_counts())
+  for node, bytes in messages { outcomes[node].sent_bytes = bytes.size }
+  @deliver(@network.carry(messages), tick_start(plan, ticks_per_phase), edit outcomes)
+
+  for tick in ticks_per_phase..2 * ticks_per_phase {
+    for node, discards in @city.sweep(2 * ticks_per_phase - tick, tick_start(plan, tick)) {
+      outcomes[node].discarded += discards.garbage
+      outcomes[node].lost += discards.lost
+    }
+
+    @pass_tick(plan, tick)
+  }
+
+  for tick in 2 * ticks_per_phase..ticks_per_round { @pass_tick(plan, tick) }
+  for node, holdings in @city.audit(plan.began) { outcomes[node].holdings = holdings }
+  outcomes
+}
+
+fn Simulation.plan(self) -> Plan {
+  began = Moment.epoch() + @scenario.interval * Int(@round)
+  Plan {
+    round: @round,
+    began,
+    next_begins: began + @scenario.interval,
+    clock_error: @scenario.clock_error,
+    budget: @scenario.budget,
+    seed: @scenario.seed,
+  }
+}
+
+fn tick_start(plan: Plan, tick: Size) -> Moment {
+  plan.began + (plan.next_begins - plan.began) / ticks_per_round * tick
+}
+
+fn Simulation.deliver(edit self, deliveries: [Delivery], time: Moment, edit outcomes: [Outcome]) {
+  for delivery in deliveries {
+    outcomes[delivery.to].verdicts.push(@city.deliver(delivery.to, delivery.bytes, time))
+  }
+}
+
+// Moves the clocks, and then has the tick's share of the round's residents visit at even intervals.
+fn Simulation.pass_tick(edit self, plan: Plan, tick: Size) {
+  for node in 0..@scenario.nodes { @city.set_clock(u32(node), @draw_clock_offset()) }
+
+  (start, end) = (tick_start(plan, tick), tick_start(plan, tick + 1))
+  visits = (@scenario.activity + ticks_per_round - 1 - tick) / ticks_per_round
+  for i in 0..visits {
+    @residents.visit(edit @city, start + (end - start) / visits * i)
+  }
+}
+
+// Mistakes would show at the limits of the error, so half of the clocks are at one of those.
+fn Simulation.draw_clock_offset(edit self) -> Duration {
+  error = @scenario.clock_error
+  match @clock_rng.below(4) {
+    0 => -error
+    1 => error
+    else => @clock_rng.between(-error.micros(), error.micros()) * 1us
+  }
+}

@@ -1,0 +1,118 @@
+const quiet = Scenario {
+  nodes: 3,
+  submissions: 600,
+  activity: 0,
+  withdrawn: 50,
+  budget: 900,
+  interval: 24h,
+  clock_error: 5m,
+  faults: 0,
+  seed: 1,
+}
+
+fn garbage_in(holdings: [Holdings]) -> Int { holdings.sum(held => held.missed + held.fresh) }
+
+fn Simulation.garbage(self) -> Int { garbage_in(@city.audit(Moment.epoch())) }
+
+// This works from the catalog's words alone, with no marks and no counts of holders.
+fn Simulation.live_pieces(self) -> Set<Int> {
+  var live = Set<Int>()
+  for submission in @city.catalog.submissions {
+    if submission.status is :withdrawn { continue }
+    for attachment in submission.attachments {
+      for piece in attachment.first..attachment.end { live.add(piece) }
+    }
+  }
+
+  live
+}
+
+type FewNodes = Int where 1 <= it <= 4
+type FewVisits = Int where 0 <= it <= 70
+type SmallBudget = Int where 0 <= it <= 400
+
+table ClockError | amount: Duration {
+  exact          | 0s
+  slight         | 5m
+  greatest       | 6h
+}
+
+test "every rule holds in every round, whatever the scenario" (
+  nodes: FewNodes,
+  submissions: FewVisits,
+  activity: FewVisits,
+  withdrawn: Percent,
+  budget: SmallBudget,
+  error: ClockError,
+  faults: Percent,
+  seed: u64,
+) {
+  var simulation = Simulation(Scenario {
+    ..quiet,
+    nodes,
+    submissions,
+    activity,
+    withdrawn,
+    budget,
+    clock_error: error.amount,
+    faults,
+    seed,
+  })
+
+  for round in 1..=3 {
+    outcomes = simulation.run_round()
+    city = simulation.city
+    expect city.catalog.submissions.size == submissions + round * activity
+    expect outcomes.sum(outcome => outcome.sent_bytes) <= budget
+
+    live = simulation.live_pieces()
+    for piece in live { expect city.holds(city.catalog.homes[piece], u64(piece)) }
+    for node, outcome in outcomes {
+      expect outcome.lost == 0
+      expect outcome.verdicts.has(:accepted) or outcome.discarded == 0
+      expect faults > 0 or outcome.verdicts.all(verdict => verdict is :accepted)
+      expect outcome.holdings.live == live.count(piece => city.catalog.homes[piece] == node)
+      expect garbage_in([outcome.holdings]) == city.stored_counts()[node] - outcome.holdings.live
+    }
+  }
+}
+
+test "with nothing new, each round catches most of what the last one missed" {
+  var simulation = Simulation(quiet)
+  for _ in 0..3 {
+    before = simulation.garbage()
+    discarded = simulation.run_round().sum(outcome => outcome.discarded)
+    expect 0 < simulation.garbage() < before / 2 and discarded == before - simulation.garbage()
+  }
+
+  for _ in 0..12 { _ = simulation.run_round() }
+  expect simulation.garbage() == 0
+}
+
+test "a budget with room for only one filter still cleans every node in the end" {
+  var simulation = Simulation(Scenario { ..quiet, submissions: 100, budget: 85 })
+  for _ in 0..60 {
+    expect simulation.run_round().count(outcome => outcome.sent_bytes > 0) <= 1
+  }
+
+  expect simulation.garbage() == 0
+}
+
+test "on a wholly faulty network, nothing is accepted and nothing is discarded" {
+  var simulation = Simulation(Scenario { ..quiet, submissions: 100, faults: 100, clock_error: 6h })
+  before = simulation.garbage()
+  var verdicts = Set<Verdict>()
+  for _ in 0..20 {
+    for outcome in simulation.run_round() { verdicts.extend(outcome.verdicts) }
+  }
+
+  expect verdicts == Set.of([Verdict.damaged, :misaddressed, :outdated])
+  expect simulation.garbage() == before
+}
+
+test "at the greatest clock error, every sweep finishes before its list expires" {
+  var simulation = Simulation(Scenario { ..quiet, nodes: 20, budget: 1 << 20, clock_error: 6h })
+  expect simulation.garbage() > 1000
+  _ = simulation.run_round()
+  expect simulation.garbage() == 0
+}
