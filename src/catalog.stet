@@ -7,9 +7,9 @@ pub type SubmissionId = Size
 pub data Attachment { first: Size, end: Size } where first <= end
 
 pub table Status | is_live: Bool {
-  draft     | true
-  published | true
-  withdrawn | false
+  draft          | true
+  published      | true
+  withdrawn      | false
 }
 
 // A withdrawn draft keeps its list of attachments, so that a resident can attach one elsewhere.

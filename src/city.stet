@@ -23,6 +23,8 @@ pub type City {
 // What a node holds. Garbage is `missed` if it dates from before a round, and otherwise `fresh`.
 pub data Holdings { live: Size = 0, missed: Size = 0, fresh: Size = 0 }
 
+pub fn Holdings.garbage(self) -> Size { @missed + @fresh }
+
 // What a node discarded. The `lost` ones were live, which must never happen.
 pub data Discards { garbage: Size = 0, lost: Size = 0 }
 

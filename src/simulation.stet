@@ -27,6 +27,16 @@ pub data Scenario {
   seed: u64,
 }
 
+// A list expires early by the clock error, and a fast clock takes as much again off the slack.
+pub fn has_time_to_sweep(interval: Duration, clock_error: Duration) -> Bool {
+  clock_error <= interval / 4
+}
+
+// Round n begins after n intervals, and a fast clock may run on into the round after the last.
+pub fn fits_the_calendar(interval: Duration, rounds: Round) -> Bool {
+  Moment.checked_from_micros((interval * (Int(rounds) + 2)).micros()) is not none
+}
+
 // What happened to one node in a round, and what it held at the end.
 pub data Outcome {
   sent_bytes: Size = 0,

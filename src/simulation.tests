@@ -10,9 +10,7 @@ const quiet = Scenario {
   seed: 1,
 }
 
-fn garbage_in(holdings: [Holdings]) -> Int { holdings.sum(held => held.missed + held.fresh) }
-
-fn Simulation.garbage(self) -> Int { garbage_in(@city.audit(Moment.epoch())) }
+fn Simulation.garbage(self) -> Int { @city.audit(Moment.epoch()).sum(held => held.garbage()) }
 
 // This works from the catalog's words alone, with no marks and no counts of holders.
 fn Simulation.live_pieces(self) -> Set<Int> {
@@ -72,7 +70,7 @@ test "every rule holds in every round, whatever the scenario" (
       expect outcome.verdicts.has(:accepted) or outcome.discarded == 0
       expect faults > 0 or outcome.verdicts.all(verdict => verdict is :accepted)
       expect outcome.holdings.live == live.count(piece => city.catalog.homes[piece] == node)
-      expect garbage_in([outcome.holdings]) == city.stored_counts()[node] - outcome.holdings.live
+      expect outcome.holdings.garbage() == city.stored_counts()[node] - outcome.holdings.live
     }
   }
 }

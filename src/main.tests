@@ -1,0 +1,52 @@
+// These tests run the real main on a simulated machine.
+import server/scenarios { CommandResult, run_command }
+
+fn with_tool(scene: fn()) { scenarios.run(main, autostart: false, scene) }
+
+const small_city = "--nodes 2 --submissions 300 --activity 20 --budget 500 --faults 30"
+
+test "a seed gives the same report every time" with scenarios {
+  with_tool(() => {
+    stdout = """
+      Start: 1,895 pieces on 2 nodes, 528 of them garbage.
+      Budget: 500 bytes a round.
+
+      round        live  bytes sent   discarded     garbage      missed  filters
+      1           1,464         500          64         518         464  2 sent, 1 accepted
+      2           1,572         500           0         538         506  1 sent, 1 misaddressed
+      3           1,666         500         360         201         178  1 sent, 1 accepted
+      4           1,786         500           0         213         200  2 sent, 1 damaged
+
+      No live piece was discarded.
+
+      """
+    expect run_command("{small_city} --rounds 4") == CommandResult { stdout }
+    expect run_command("{small_city} --rounds 4 --seed 2").stdout != stdout
+  })
+}
+
+test "a budget may have a unit" with scenarios {
+  with_tool(() => {
+    (written, meant) = each(("1", "1 byte"), ("64K", "64,000 bytes"), ("2Mi", "2,097,152 bytes"))
+    result = run_command("--submissions 0 --rounds 0 --budget {written}")
+    expect result.stdout.lines()[1] == "Budget: {meant} a round."
+  })
+}
+
+table WrongOption | arguments: Str                       | problem: Str {
+  no_nodes        | "--nodes 0"                          | "--nodes must be 1 to 4294967295"
+  percent         | "--faults 101"                       | "--faults must be 0 to 100"
+  budget          | "--budget=-1"                        | "--budget must be a number of bytes, such as 900, 64K or 2Mi"
+  interval        | "--interval 0s"                      | "--interval: has to be more than 0s"
+  clock_error     | "--interval 4s --clock-error 1001ms" | "--clock-error can't be more than a quarter of --interval, or filters could expire unused"
+  too_long        | "--rounds 7000000"                   | "--rounds and --interval make a run that's longer than 18,000 years"
+}
+
+test "a wrong option is refused before any work" with scenarios {
+  with_tool(() => {
+    for wrong in WrongOption.all {
+      expect run_command(wrong.arguments)
+        == CommandResult { exit_code: 2, stderr: "bloomsweep: {wrong.problem} (see --help)\n" }
+    }
+  })
+}

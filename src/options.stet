@@ -1,0 +1,64 @@
+// The command line.
+import cli
+import settings
+import ./city { NodeCount }
+import ./message { Round }
+import ./residents { Percent }
+import ./simulation { Scenario }
+
+// Simulates a city's storage nodes, sweeps them by Bloom filter, and reports the garbage left after
+// each round.
+pub data Options {
+  nodes: NodeCount = 8,         // storage nodes
+  submissions: Size = 100_000,  // submissions before the first round, of about 6 pieces each
+  activity: Size = 1000,        // new submissions in each round
+  withdrawn: Percent = 25,      // the share of drafts that are withdrawn
+  rounds: Round = 8,            // rounds of marking and sweeping
+  // for each round's messages, as in 900, 64K or 2Mi
+  budget: ByteCount = ByteCount { bytes: 200_000 },
+  interval: Interval = 24h,      // from the start of one round to the next
+  clock_error: ClockError = 5m,  // the most that a node's clock differs from the office's
+  faults: Percent = 5,           // the share of messages that the network mishandles
+  seed: u64 = 1,                 // chooses the city, the faults and the hashing
+}
+  where simulation.has_time_to_sweep(interval, clock_error),
+    "--clock-error can't be more than a quarter of --interval, or filters could expire unused",
+    simulation.fits_the_calendar(interval, rounds),
+    "--rounds and --interval make a run that's longer than 18,000 years"
+
+pub Options is cli.Cli {
+  withdrawn as "--withdrawn PERCENT"
+  budget as "--budget BYTES"
+  faults as "--faults PERCENT"
+}
+
+type Interval = Duration where it > 0s, "has to be more than 0s"
+type ClockError = Duration where it >= 0s, "can't be negative"
+
+pub data ByteCount { bytes: Size }
+
+pub ByteCount is Shown {
+  fn text(self) -> Text { "{@bytes}" }
+}
+
+pub ByteCount is FromText {
+  misfit = "must be a number of bytes, such as 900, 64K or 2Mi"
+
+  fn read(text: Str) -> ByteCount? {
+    ByteCount { bytes: try Size.of(try settings.SizeBase.decimal.parse_size(text)) }
+  }
+}
+
+pub fn Options.scenario(self) -> Scenario {
+  Scenario {
+    nodes: @nodes,
+    submissions: @submissions,
+    activity: @activity,
+    withdrawn: @withdrawn,
+    budget: @budget.bytes,
+    interval: @interval,
+    clock_error: @clock_error,
+    faults: @faults,
+    seed: @seed,
+  }
+}

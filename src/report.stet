@@ -1,0 +1,61 @@
+// Words the results. The columns have fixed widths, so that each round can be printed as it ends.
+import ./city { Holdings }
+import ./message { Round }
+import ./node { Verdict }
+import ./simulation { Outcome }
+
+const round_width = 5
+const number_width = 11
+
+pub fn opening(holdings: [Holdings], budget: Size) -> Text {
+  garbage = holdings.sum(held => held.garbage())
+  pieces = garbage + holdings.sum(held => held.live)
+  """
+    Start: {counted(pieces, "piece")} on {counted(holdings.size, "node")}, {garbage.with_commas()} of them garbage.
+    Budget: {counted(budget, "byte")} a round.
+
+    {row("round", ["live", "bytes sent", "discarded", "garbage", "missed"], "filters")}
+    """
+}
+
+pub fn round_row(round: Round, outcomes: [Outcome]) -> Text { summed_row("{round}", outcomes) }
+
+pub fn closing(lost: Size) -> Text {
+  if lost == 0 {
+    "No live piece was discarded."
+  } else {
+    "Failed: {counted(lost, "live piece")} discarded."
+  }
+}
+
+fn summed_row(label: Str, outcomes: [Outcome]) -> Text {
+  numbers = [
+    outcomes.sum(outcome => outcome.holdings.live),
+    outcomes.sum(outcome => outcome.sent_bytes),
+    outcomes.sum(outcome => outcome.discarded),
+    outcomes.sum(outcome => outcome.holdings.garbage()),
+    outcomes.sum(outcome => outcome.holdings.missed),
+  ]
+
+  row(label, numbers.map(number => number.with_commas()), filters(outcomes))
+}
+
+// Says what became of the messages, as in "8 sent, 7 accepted, 1 damaged".
+fn filters(outcomes: [Outcome]) -> Text {
+  var parts: List<Text> = ["{outcomes.count(outcome => outcome.sent_bytes > 0).with_commas()} sent"]
+  verdicts = outcomes.flat_map(outcome => outcome.verdicts)
+  for kind in Verdict.all {
+    count = verdicts.count(verdict => verdict == kind)
+    if count > 0 { parts.push("{count.with_commas()} {kind.name}") }
+  }
+
+  parts.join(", ")
+}
+
+fn row(label: Str, cells: [Text], note: Str) -> Text {
+  "{label.pad_end(round_width)} {cells.map(cell => cell.pad_start(number_width)).join(" ")}  {note}"
+}
+
+fn counted(count: Int, noun: Str) -> Text {
+  "{count.with_commas()} {noun}{if count == 1 { "" } else { "s" }}"
+}
