@@ -16,6 +16,9 @@ fn main() -> u8 {
     outcomes = simulation.run_round()
     lost += outcomes.sum(outcome => outcome.lost)
     Console.print(report.round_row(round, outcomes))
+    if chosen.by_node {
+      for node, outcome in outcomes { Console.print(report.node_row(node, outcome)) }
+    }
   }
 
   Console.print("\n{report.closing(lost)}")

@@ -20,6 +20,7 @@ pub data Options {
   clock_error: ClockError = 5m,  // the most that a node's clock differs from the office's
   faults: Percent = 5,           // the share of messages that the network mishandles
   seed: u64 = 1,                 // chooses the city, the faults and the hashing
+  by_node: Bool,                 // add a row for each node
 }
   where simulation.has_time_to_sweep(interval, clock_error),
     "--clock-error can't be more than a quarter of --interval, or filters could expire unused",

@@ -4,7 +4,7 @@ import ./message { Round }
 import ./node { Verdict }
 import ./simulation { Outcome }
 
-const round_width = 5
+const label_width = 9
 const number_width = 11
 
 pub fn opening(holdings: [Holdings], budget: Size) -> Text {
@@ -19,6 +19,8 @@ pub fn opening(holdings: [Holdings], budget: Size) -> Text {
 }
 
 pub fn round_row(round: Round, outcomes: [Outcome]) -> Text { summed_row("{round}", outcomes) }
+
+pub fn node_row(node: Size, outcome: Outcome) -> Text { summed_row("  node {node}", [outcome]) }
 
 pub fn closing(lost: Size) -> Text {
   if lost == 0 {
@@ -53,7 +55,7 @@ fn filters(outcomes: [Outcome]) -> Text {
 }
 
 fn row(label: Str, cells: [Text], note: Str) -> Text {
-  "{label.pad_end(round_width)} {cells.map(cell => cell.pad_start(number_width)).join(" ")}  {note}"
+  "{label.pad_end(label_width)} {cells.map(cell => cell.pad_start(number_width)).join(" ")}  {note}"
 }
 
 fn counted(count: Int, noun: Str) -> Text {

@@ -10,7 +10,7 @@ test "a round's row adds up its nodes" {
   ]
 
   expect round_row(9, outcomes)
-    == "9           4,001       1,200          30          70           7  "
+    == "9               4,001       1,200          30          70           7  "
       + "1 sent, 1 accepted, 2 outdated"
 }
 
