@@ -21,7 +21,9 @@ pub fn Marking.trace(edit self, catalog: Catalog, count: Size) {
   require @untraced <= catalog.submissions.size
   claim @untraced == max(old @untraced - count, 0)
   claim every id in @untraced..old @untraced {
-    if catalog.submissions[id].status.is_live { is_all_marked(@marks, catalog.submissions[id]) }
+    if catalog.submissions[id].status is not :withdrawn {
+      is_all_marked(@marks, catalog.submissions[id])
+    }
   }
 
   claim keeps_marks(old @marks, @marks)
