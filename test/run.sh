@@ -1,0 +1,43 @@
+#!/bin/sh
+# Runs the built program, $PROGRAM, on large and extreme scenarios. It starts in an empty folder.
+set -eu
+
+fail() {
+  echo "$1"
+  cat out
+  exit 1
+}
+
+# Usage: sweep BUDGET ROUNDS [OPTIONS]. Checks what every run has to do, and leaves each round's
+# numbers in the file rows.
+sweep() {
+  budget=$1
+  rounds=$2
+  shift 2
+  "$PROGRAM" --budget "$budget" --rounds "$rounds" "$@" > out || fail "it failed with: $*"
+  [ "$(tail -n 1 out)" = "No live piece was discarded." ] || fail "wrong ending with: $*"
+  grep '^[0-9]' out | tr -d , > rows
+  [ "$(wc -l < rows)" -eq "$rounds" ] || fail "expected $rounds rounds with: $*"
+  awk -v budget="$budget" '$3 > budget { exit 1 }' rows || fail "over budget with: $*"
+}
+
+# Six million pieces, at six bits for each live one. A filter should miss about 1 in 18.
+sweep 3700000 8 --submissions 1000000 --activity 0 --faults 0
+awk 'NR == 2 || NR == 3 { if ($5 * 15 > before) exit 1 } { before = $5 } END { if (before) exit 1 }' \
+  rows || fail "the garbage didn't shrink to nothing"
+
+# Busy residents, many faults, and clocks that are as wrong as they may be.
+sweep 500000 6 --activity 50000 --withdrawn 60 --faults 50 --clock-error 6h
+
+# Many nodes, and room for only some of their messages.
+sweep 100000 3 --nodes 50000
+
+# The smallest filter, no filter, and the largest budget.
+sweep 46 3 --nodes 1
+sweep 0 3
+sweep 72057594037927936 2
+
+# The shortest and the longest rounds, and many of them.
+sweep 200000 3 --interval 1us --clock-error 0s
+sweep 200000 2 --interval 40000000h --clock-error 10000000h
+sweep 100 5000 --nodes 2 --submissions 0 --activity 1
