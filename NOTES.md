@@ -18,3 +18,19 @@
 5. A round's messages together never exceed the byte budget.
 6. The hashing changes each round, so garbage that one filter kept by mistake can be caught later.
 7. The report gives the garbage that's really on the nodes.
+
+## Other rules
+- The clock error is the most that a node's clock differs from the office's, in either direction.
+  Clocks jump about within it during a round.
+- Marking takes the first quarter of `--interval`, and sweeping the second. A clock error of more
+  than a quarter of the interval is refused, since a filter could then expire before it's used.
+- Garbage that was uploaded or reattached within twice the clock error before marking began may be
+  spared until the next round.
+- Only a draft can be withdrawn, and that's final. Its attachments can still be attached to another
+  draft, and any pieces that have been swept by then are uploaded again.
+- A message takes 45 bytes besides its filter, so a budget under 46 sends nothing.
+- Bytes go where they should remove the most garbage, judged by how many pieces each node says it
+  holds. Those reports don't count against the budget. A node may get no filter in a round, and then
+  discards nothing. A filter stops growing once it's expected to miss under 0.01 pieces.
+- A mishandled message has a bit flipped, is cut short, goes to the next node, is held until the
+  next round begins, or is dropped. It isn't sent again. With one node, the next node is itself.
