@@ -85,14 +85,7 @@ pub proof fn changed_byte_is_refused(good: [u8], damaged: [u8], at: Size) {
   claim decode(damaged) is none
 
   end = good.size - checksum_size
-  if at < end {
-    prove damaged[..end] == good[..end].with_item_at(at, damaged[at])
-    crc.crc64_shows_change(0, good[..end], at, damaged[at])
-  } else {
-    prove damaged[..end] == good[..end]
-  }
-
-  loads_same(good, end, damaged, end)
+  if at < end { crc.crc64_shows_change(0, good[..end], at, damaged[at]) }
 }
 
 // A good message is refused once it's cut short, or has more bytes after it.
