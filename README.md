@@ -49,8 +49,8 @@ src/message.stet.
   A message with one byte changed, or that's cut short or lengthened, is never taken as intact.
 - A node only discards a piece if it has accepted a list that hasn't expired, the filter doesn't
   keep the piece, and the piece is older than the list's cutoff.
-- If a node's clock is within the stated error, a piece that was stored after marking began is never
-  older than that cutoff, and the list has expired once the next round begins.
+- If a node's clock is within the stated error, a list can't discard a piece that was stored after
+  its marking began, and can't discard anything once the next round begins.
 - No two rounds have the same hashing seed.
 
 ## What's only tested or checked
