@@ -13,6 +13,20 @@ pub type Node {
   // removal fills its gap from the end, so neither disturbs the pieces that are still to visit.
   pub readonly unswept: Size = 0,
 } where unswept <= pieces.size
+  // It only ever sweeps against the last list that it accepted, which was addressed to it.
+  claim if @keep_list is some(list) { list.node == @id and list.terms.round == @latest_round }
+
+  // It never forgets a round, so it can't accept a repeated or earlier list, however late.
+  claim every method { @id == old @id and @latest_round >= old @latest_round }
+
+  // A list only comes from `receive`, and a piece only leaves by `sweep`.
+  claim every method except [receive] {
+    @latest_round == old @latest_round and (@keep_list is none or @keep_list == old @keep_list)
+  }
+
+  claim every method except [sweep] {
+    every piece, _ in old @pieces { @pieces.has(piece) }
+  }
 
 pub type Verdict = accepted | damaged | misaddressed | outdated
 
@@ -42,7 +56,6 @@ pub fn Node.receive(edit self, bytes: [u8], clock: Moment) -> Verdict {
     @keep_list == message.decode(bytes) and @unswept == @pieces.size
   }
 
-  claim if result is :accepted and @keep_list is some(list) { @latest_round == list.terms.round }
   claim result is :accepted or identical(self, old self)
   claim identical(@pieces, old @pieces)
 
@@ -62,8 +75,6 @@ pub fn Node.sweep(edit self, count: Size, clock: Moment) -> List<PieceId> {
     @pieces.get(piece) == stored
       or (result.has(piece) and may_discard(old @keep_list, piece, stored, clock))
   }
-
-  claim @keep_list is none or @keep_list == old @keep_list
 
   var discarded = List<PieceId>()
   if @keep_list is some(list) and clock < list.terms.expires {

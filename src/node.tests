@@ -59,6 +59,15 @@ test "a repeated or earlier round is outdated, whatever the clock says" {
   expect node.sweep(10, at(150)).is_empty()
 }
 
+test "a repeated or earlier round is still outdated once the sweep has finished or expired" {
+  var node = node_with([1, 2])
+  expect node.receive(message.encode(list_of([1, 2], round: 2)), at(150)) == :accepted
+  expect node.sweep(10, at(each(150, 200))).is_empty() and node.keep_list is none
+  expect node.receive(message.encode(list_of([], round: each(1, 2))), at(150)) == :outdated
+  expect node.sweep(10, at(150)).is_empty()
+  expect node.receive(message.encode(list_of([], round: 3)), at(150)) == :accepted
+}
+
 test "a sweep ends for good when its list expires" {
   var node = node_with([1, 2, 3])
   expect node.receive(message.encode(list_of([])), at(150)) == :accepted
