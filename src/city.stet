@@ -14,6 +14,8 @@ type Usage = live(holders: Size) | orphaned(since: Moment)
 
 type Site { node: Node, clock_offset: Duration = 0s }
 
+fn Site.clock(self, time: Moment) -> Moment { time + @clock_offset }
+
 pub type City {
   pub readonly catalog: Catalog = Catalog(),
   sites: List<Site>,
@@ -38,6 +40,9 @@ pub fn City.set_clock(edit self, node: NodeId, offset: Duration) {
   @sites[node].clock_offset = offset
 }
 
+// Returns what a node's clock shows when the office's shows `time`.
+pub fn City.clock(self, node: NodeId, time: Moment) -> Moment { @sites[node].clock(time) }
+
 pub fn City.open_draft(edit self) -> SubmissionId { @catalog.open_draft() }
 
 // Attaches a new file, with a piece on each of `homes`.
@@ -52,7 +57,7 @@ pub fn City.attach(edit self, draft: SubmissionId, attachment: Attachment, time:
   @catalog.attach(draft, attachment)
   for piece in attachment.first..attachment.end {
     edit site = @sites[@catalog.homes[piece]]
-    site.node.store(u64(piece), time + site.clock_offset)
+    site.node.store(u64(piece), site.clock(time))
     @usage[piece] = if @usage[piece] is :live(holders) { :live(holders + 1) } else { :live(1) }
   }
 }
@@ -74,7 +79,7 @@ pub fn City.stored_counts(self) -> List<Size> { @sites.map(site => site.node.pie
 
 pub fn City.deliver(edit self, node: NodeId, bytes: [u8], time: Moment) -> Verdict {
   edit site = @sites[node]
-  site.node.receive(bytes, time + site.clock_offset)
+  site.node.receive(bytes, site.clock(time))
 }
 
 // Has each node do a share of its sweep, so as to finish in `steps_left` such steps.
@@ -84,7 +89,7 @@ pub fn City.sweep(edit self, steps_left: Size, time: Moment) -> List<Discards> {
   one_each = List.filled_by(@sites.size + 1, bound => bound)
   parallel.map_parts(edit @sites, one_each, (_, edit part) => {
     edit site = part[0]
-    discarded = site.node.sweep(site.node.unswept.ceil_div(steps_left), time + site.clock_offset)
+    discarded = site.node.sweep(site.node.unswept.ceil_div(steps_left), site.clock(time))
     lost = discarded.count(piece => @usage[Int(piece)] is :live(_))
     Discards { garbage: discarded.size - lost, lost }
   })

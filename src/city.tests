@@ -82,6 +82,30 @@ test "a list is outdated when the next round begins, even on the slowest clock" 
   expect city.sweep(1, plan.next_begins) == [Discards {}]
 }
 
+// The list expires at second 1,940 by the node's clock. This is when that is by the office's.
+table Skew | offset: Duration | expiry: Moment {
+  slow     | -1m              | at(2000)
+  right    | 0s               | at(1940)
+  fast     | 1m               | at(1880)
+}
+
+test "a node judges an arriving list by its own clock" {
+  skew = each(Skew.all)
+  var city = small_city()
+  city.set_clock(0, skew.offset)
+  expect city.deliver(0, city.mark(), skew.expiry) == :outdated
+  expect city.deliver(0, city.mark(), skew.expiry - 1us) == :accepted
+}
+
+test "a node sweeps by its own clock" {
+  skew = each(Skew.all)
+  (early, garbage) = each((1us, 2), (0s, 0))
+  var city = small_city()
+  expect city.deliver(0, city.mark(), at(1100)) == :accepted
+  city.set_clock(0, skew.offset)
+  expect city.sweep(1, skew.expiry - early) == [Discards { garbage }]
+}
+
 test "reattaching a swept attachment uploads it again" {
   var city = small_city()
   expect city.sweep_against(city.mark()).garbage == 2 and not city.holds(0, 0)

@@ -114,3 +114,29 @@ test "at the greatest clock error, every sweep finishes before its list expires"
   _ = simulation.run_round()
   expect simulation.garbage() == 0
 }
+
+fn Simulation.clock_offsets(self) -> List<Duration> {
+  List.filled_by(@scenario.nodes, node => @city.clock(u32(node), Moment.epoch()) - Moment.epoch())
+}
+
+test "clocks disagree by up to the stated error, and half are at its limits" {
+  error = each(5m, 6h)
+  var simulation = Simulation(Scenario { ..quiet, nodes: 4000, submissions: 0, clock_error: error })
+  _ = simulation.run_round()
+  offsets = simulation.clock_offsets()
+  expect offsets.all(offset => -error <= offset <= error)
+  for limit in [-error, error] { expect 900 < offsets.count(offset => offset == limit) < 1100 }
+  for quarter in -2..2 {
+    (low, high) = (error / 2 * quarter, error / 2 * (quarter + 1))
+    expect 425 < offsets.count(offset => low < offset < high) < 575
+  }
+}
+
+test "clocks jump about within a round" {
+  var simulation = Simulation(Scenario { ..quiet, nodes: 20, submissions: 0 })
+  for tick in 0..ticks_per_round {
+    before = simulation.clock_offsets()
+    simulation.pass_tick(simulation.plan(), tick)
+    expect simulation.clock_offsets() != before
+  }
+}
