@@ -34,3 +34,4 @@
   discards nothing. A filter stops growing once it's expected to miss under 0.01 pieces.
 - A mishandled message has a bit flipped, is cut short, goes to the next node, is held until the
   next round begins, or is dropped. It isn't sent again. With one node, the next node is itself.
+- If a bug ever loses a live piece, the run stops after that round, and says how many were lost.

@@ -7,8 +7,15 @@ import ./report
 import ./simulation { Simulation }
 
 fn main() -> u8 {
+  claim every run(_, _) returned code { result == code }
+
   chosen = cli.read<Options>("bloomsweep") catch e { return cli.report(e) }
   var simulation = Simulation(chosen.scenario())
+  run(edit simulation, chosen)
+}
+
+// Runs the rounds, prints the report and returns the exit code.
+fn run(edit simulation: Simulation, chosen: Options) -> u8 {
   Console.print(report.opening(simulation.city.audit(Moment.epoch()), chosen.budget.bytes))
 
   var lost: Size = 0
@@ -19,6 +26,9 @@ fn main() -> u8 {
     if chosen.by_node {
       for node, outcome in outcomes { Console.print(report.node_row(node, outcome)) }
     }
+
+    // The office can't plan another round, since it takes it that a node has all its live pieces.
+    if lost > 0 { break }
   }
 
   Console.print("\n{report.closing(lost)}")

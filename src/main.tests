@@ -1,5 +1,6 @@
 // These tests run the real main on a simulated machine.
 import server/scenarios { CommandResult, run_command }
+import ./simulation { sabotage }
 
 fn with_tool(scene: fn()) { scenarios.run(main, autostart: false, scene) }
 
@@ -61,4 +62,18 @@ test "a wrong option is refused before any work" with scenarios {
         == CommandResult { exit_code: 2, stderr: "bloomsweep: {wrong.problem} (see --help)\n" }
     }
   })
+}
+
+test "a lost piece ends the run with that round, and the exit code is 1" {
+  chosen = Options { nodes: 2, submissions: 300, activity: 0, rounds: 3, by_node: false }
+  var simulation = Simulation(chosen.scenario())
+  victim = each(0, 1)
+  live = simulation.city.audit(Moment.epoch())[victim].live
+  sabotage(edit simulation, u32(victim))
+  expect run(edit simulation, chosen) == 1
+
+  [_opening, row, closing] =
+    Console.print.calls.map(call => call.args.t) else panic("one round ran")
+  expect row.starts_with("1 ")
+  expect closing == "\nFailed: {live.with_commas()} live pieces discarded."
 }

@@ -1,3 +1,6 @@
+import ./bloom
+import ./message { KeepList, Terms }
+
 const quiet = Scenario {
   nodes: 3,
   submissions: 600,
@@ -139,4 +142,21 @@ test "clocks jump about within a round" {
     simulation.pass_tick(simulation.plan(), tick)
     expect simulation.clock_offsets() != before
   }
+}
+
+// Stands in for a bug. The node accepts a list that keeps nothing, ahead of the next round's own.
+pub fn sabotage(edit simulation: Simulation, node: u32) {
+  far_off = Moment.epoch() + simulation.scenario.interval * 1000
+  terms = Terms { round: simulation.round + 1, spare_from: far_off, expires: far_off }
+  forged = message.encode(KeepList { node, terms, filter: bloom.build([], 1, 0) })
+  expect simulation.city.deliver(node, forged, Moment.epoch()) == :accepted
+}
+
+test "a round counts every live piece that a node discards" {
+  var simulation = Simulation(quiet)
+  held = simulation.city.audit(Moment.epoch())[1]
+  sabotage(edit simulation, 1)
+  outcomes = simulation.run_round()
+  expect held.live > 0 and outcomes.map(outcome => outcome.lost) == [0, held.live, 0]
+  expect outcomes[1].discarded == held.garbage() and outcomes[1].holdings == Holdings {}
 }
