@@ -19,16 +19,25 @@ pub type Catalog {
   pub readonly submissions: List<Submission> = [],
   pub readonly homes: List<NodeId> = [],  // for each piece id, the node that it's stored on
 }
+  // Only registered pieces are attached.
+  claim every submission in @submissions {
+    every attachment in submission.attachments { attachment.end <= @homes.size }
+  }
 
 pub fn Catalog.new() -> Catalog { Catalog {} }
 
 pub fn Catalog.open_draft(edit self) -> SubmissionId {
+  claim every piece: Size { @has_no_new_use(old self, piece) }
+
   @submissions.push(Submission { status: :draft, attachments: [] })
   @submissions.size - 1
 }
 
 // Gives ids to a new attachment's pieces, one for each of `homes`.
 pub fn Catalog.register(edit self, homes: [NodeId]) -> Attachment {
+  claim @homes == old @homes + homes
+  claim every piece: Size { @has_no_new_use(old self, piece) }
+
   first = @homes.size
   @homes.extend(homes)
   Attachment { first, end: @homes.size }
@@ -36,12 +45,21 @@ pub fn Catalog.register(edit self, homes: [NodeId]) -> Attachment {
 
 pub fn Catalog.attach(edit self, draft: SubmissionId, attachment: Attachment) {
   require @is_draft(draft), attachment.end <= @homes.size
+  claim every piece: Size {
+    if attachment.has(piece) {
+      @needs(draft, piece)
+        and @times_attached(draft, piece) == (old self).times_attached(draft, piece) + 1
+    } else {
+      @has_no_new_use(old self, piece)
+    }
+  }
 
   @submissions[draft].attachments.push(attachment)
 }
 
 pub fn Catalog.publish(edit self, draft: SubmissionId) {
   require @is_draft(draft)
+  claim every piece: Size { @has_no_new_use(old self, piece) }
 
   @submissions[draft].status = :published
 }
@@ -49,10 +67,37 @@ pub fn Catalog.publish(edit self, draft: SubmissionId) {
 // This is final. If a withdrawn draft could come back, marking might already have passed over it.
 pub fn Catalog.withdraw(edit self, draft: SubmissionId) {
   require @is_draft(draft)
+  claim every piece: Size { @has_no_new_use(old self, piece) }
 
   @submissions[draft].status = :withdrawn
 }
 
 pub fn Catalog.is_draft(self, id: SubmissionId) -> Bool {
   id < @submissions.size and @submissions[id].status is :draft
+}
+
+pub spec fn Attachment.has(self, piece: Size) -> Bool { @first <= piece < @end }
+
+// How many times a piece has ever been attached to a submission.
+pub spec fn Catalog.times_attached(self, id: SubmissionId, piece: Size) -> Int {
+  if id < @submissions.size {
+    @submissions[id].attachments.count(attachment => attachment.has(piece))
+  } else {
+    0
+  }
+}
+
+// Whether a piece belongs to this submission, and that's published or still an open draft.
+pub spec fn Catalog.needs(self, id: SubmissionId, piece: Size) -> Bool {
+  id < @submissions.size
+    and @submissions[id].status is not :withdrawn
+    and any attachment in @submissions[id].attachments { attachment.has(piece) }
+}
+
+// Whether a piece has been attached to nothing since `earlier`, nor come back to life with a draft.
+pub spec fn Catalog.has_no_new_use(self, earlier: Catalog, piece: Size) -> Bool {
+  every id: SubmissionId {
+    @times_attached(id, piece) == earlier.times_attached(id, piece)
+      and if @needs(id, piece) { earlier.needs(id, piece) }
+  }
 }

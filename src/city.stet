@@ -3,10 +3,11 @@
 import parallel
 import ./bloom { PieceId }
 import ./catalog { Attachment, Catalog, SubmissionId }
-import ./message { NodeId }
+import ./message { KeepList, NodeId }
 import ./node { Node, Verdict }
 
 pub type NodeCount = Int where 1 <= it <= 0xffff_ffff  // A message names its node in 32 bits.
+pub type ClockError = Duration where it >= 0s, "can't be negative"
 
 // This is kept by counting references, apart from marking, so that it can judge the sweeps. Neither
 // the office nor a node ever reads it.
@@ -18,9 +19,13 @@ fn Site.clock(self, time: Moment) -> Moment { time + @clock_offset }
 
 pub type City {
   pub readonly catalog: Catalog = Catalog(),
+  pub readonly clock_error: ClockError,  // the most that a node's clock differs from the office's
   sites: List<Site>,
   usage: List<Usage> = [],  // for each piece id
 }
+  claim every id, site in @sites {
+    site.node.id == id and -@clock_error <= site.clock_offset <= @clock_error
+  }
 
 // What a node holds. Garbage is `missed` if it dates from before a round, and otherwise `fresh`.
 pub data Holdings { live: Size = 0, missed: Size = 0, fresh: Size = 0 }
@@ -30,13 +35,15 @@ pub fn Holdings.garbage(self) -> Size { @missed + @fresh }
 // What a node discarded. The `lost` ones were live, which must never happen.
 pub data Discards { garbage: Size = 0, lost: Size = 0 }
 
-pub fn City.new(nodes: NodeCount) -> City {
-  City { sites: List.filled_by(nodes, id => Site { node: Node(u32(id)) }) }
+pub fn City.new(nodes: NodeCount, clock_error: ClockError) -> City {
+  City { clock_error, sites: List.filled_by(nodes, id => Site { node: Node(u32(id)) }) }
 }
 
 pub fn City.node_count(self) -> Size { @sites.size }
 
 pub fn City.set_clock(edit self, node: NodeId, offset: Duration) {
+  proved require -@clock_error <= offset <= @clock_error
+
   @sites[node].clock_offset = offset
 }
 
@@ -47,6 +54,8 @@ pub fn City.open_draft(edit self) -> SubmissionId { @catalog.open_draft() }
 
 // Attaches a new file, with a piece on each of `homes`.
 pub fn City.upload(edit self, draft: SubmissionId, homes: [NodeId], time: Moment) {
+  claim @follows(old self, time)
+
   attachment = @catalog.register(homes)
   @usage.grow_to(attachment.end, :orphaned(time))
   @attach(draft, attachment, time)
@@ -54,8 +63,22 @@ pub fn City.upload(edit self, draft: SubmissionId, homes: [NodeId], time: Moment
 
 // Every way of attaching comes through here, since marking relies on the pieces being stored anew.
 pub fn City.attach(edit self, draft: SubmissionId, attachment: Attachment, time: Moment) {
+  claim every piece in attachment.first..attachment.end {
+    @stored_at(piece) == @clock(@catalog.homes[piece], time)
+  }
+
+  claim @follows(old self, time)
+
   @catalog.attach(draft, attachment)
   for piece in attachment.first..attachment.end {
+    invariant every other: Size {
+      if attachment.first <= other < piece {
+        @stored_at(other) == @clock(@catalog.homes[other], time)
+      } else {
+        @stored_at(other) == (old self).stored_at(other)
+      }
+    }
+
     edit site = @sites[@catalog.homes[piece]]
     site.node.store(u64(piece), site.clock(time))
     @usage[piece] = if @usage[piece] is :live(holders) { :live(holders + 1) } else { :live(1) }
@@ -113,4 +136,34 @@ pub fn City.audit(self, round_began: Moment) -> List<Holdings> {
 
 pub fn City.holds(self, node: NodeId, piece: PieceId) -> Bool {
   @sites[node].node.pieces.has(piece)
+}
+
+// When a piece was last stored, by its node's clock. It's none if the node doesn't have the piece.
+pub spec fn City.stored_at(self, piece: Size) -> Moment? {
+  if piece < @catalog.homes.size and @catalog.homes[piece] < @sites.size {
+    @sites[@catalog.homes[piece]].node.pieces.get(u64(piece))
+  } else {
+    none
+  }
+}
+
+// Whether a piece is on its node, and may have been stored at the office's time `since` or later.
+pub spec fn City.is_recent(self, piece: Size, since: Moment) -> Bool {
+  @stored_at(piece) is some(stored) and stored >= since - @clock_error
+}
+
+pub spec fn City.keep_list(self, node: Size) -> KeepList? {
+  if node < @sites.size { @sites[node].node.keep_list } else { none }
+}
+
+// What residents may do from `since` on. Above all, a piece that they attach is stored anew.
+pub spec fn City.follows(self, earlier: City, since: Moment) -> Bool {
+  @clock_error == earlier.clock_error
+    and earlier.catalog.homes.is_prefix_of(@catalog.homes)
+    and every node: Size { @keep_list(node) == earlier.keep_list(node) }
+    and every piece: Size {
+      @is_recent(piece, since)
+        or (@stored_at(piece) == earlier.stored_at(piece)
+          and @catalog.has_no_new_use(earlier.catalog, piece))
+    }
 }

@@ -15,7 +15,7 @@ const plan = Plan {
 
 // One node, which has the pieces 0 and 1 of a withdrawn draft, and piece 2 of an open one.
 fn small_city() -> City {
-  var city = City(1)
+  var city = City(1, plan.clock_error)
   for homes in [[u32(0), 0][..], [u32(0)][..]] {
     draft = city.open_draft()
     city.upload(draft, homes, at(0))

@@ -1,7 +1,7 @@
 // The command line.
 import cli
 import settings
-import ./city { NodeCount }
+import ./city { ClockError, NodeCount }
 import ./message { Round }
 import ./residents { Percent }
 import ./simulation { Scenario }
@@ -34,7 +34,6 @@ pub Options is cli.Cli {
 }
 
 type Interval = Duration where it > 0s, "has to be more than 0s"
-type ClockError = Duration where it >= 0s, "can't be negative"
 
 pub data ByteCount { bytes: Size }
 

@@ -1,5 +1,5 @@
 fn city_after(visits: Size, withdrawn: Percent) -> City {
-  var city = City(3), residents = Residents(random.new(1), withdrawn)
+  var city = City(3, 0s), residents = Residents(random.new(1), withdrawn)
   for _ in 0..visits { residents.visit(edit city, Moment.epoch()) }
   city
 }

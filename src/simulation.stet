@@ -4,7 +4,7 @@
 //   second quarter  the nodes sweep
 //   second half     slack, so that a sweep ends before its list expires, even on a fast clock
 import random { Rng }
-import ./city { City, Holdings, NodeCount }
+import ./city { City, ClockError, Holdings, NodeCount }
 import ./marking { Marking }
 import ./message { Round }
 import ./network { Delivery, Network }
@@ -22,7 +22,7 @@ pub data Scenario {
   withdrawn: Percent,
   budget: Size,
   interval: Duration,
-  clock_error: Duration,
+  clock_error: ClockError,
   faults: Percent,
   seed: u64,
 }
@@ -54,10 +54,11 @@ pub type Simulation {
   clock_rng: Rng,
   round: Round = 0,
 }
+  claim @city.clock_error == @scenario.clock_error
 
 // Each part draws its own random numbers, so a seed gives the same city under any budget or faults.
 pub fn Simulation.new(scenario: Scenario) -> Simulation {
-  var city = City(scenario.nodes)
+  var city = City(scenario.nodes, scenario.clock_error)
   var residents = Residents(random.stream(scenario.seed, 0), scenario.withdrawn)
   for _ in 0..scenario.submissions { residents.visit(edit city, Moment.epoch()) }
 

@@ -32,10 +32,10 @@ type FewNodes = Int where 1 <= it <= 4
 type FewVisits = Int where 0 <= it <= 70
 type SmallBudget = Int where 0 <= it <= 400
 
-table ClockError | amount: Duration {
-  exact          | 0s
-  slight         | 5m
-  greatest       | 6h
+table Clocks | amount: Duration {
+  exact      | 0s
+  slight     | 5m
+  greatest   | 6h
 }
 
 test "every rule holds in every round, whatever the scenario" (
@@ -44,7 +44,7 @@ test "every rule holds in every round, whatever the scenario" (
   activity: FewVisits,
   withdrawn: Percent,
   budget: SmallBudget,
-  error: ClockError,
+  error: Clocks,
   faults: Percent,
   seed: u64,
 ) {
