@@ -4,7 +4,7 @@ import parallel
 import ./bloom { PieceId }
 import ./catalog { Attachment, Catalog, SubmissionId }
 import ./message { KeepList, NodeId }
-import ./node { Node, Verdict }
+import ./node { Node, Verdict, may_discard }
 
 pub type NodeCount = Int where 1 <= it <= 0xffff_ffff  // A message names its node in 32 bits.
 pub type ClockError = Duration where it >= 0s, "can't be negative"
@@ -101,6 +101,18 @@ pub fn City.withdraw(edit self, draft: SubmissionId, time: Moment) {
 pub fn City.stored_counts(self) -> List<Size> { @sites.map(site => site.node.pieces.size) }
 
 pub fn City.deliver(edit self, node: NodeId, bytes: [u8], time: Moment) -> Verdict {
+  claim every piece: Size { @stored_at(piece) == (old self).stored_at(piece) }
+
+  // A list is only taken up if it's undamaged, at its own node, and unexpired by that node's clock.
+  claim every id: Size {
+    @keep_list(id) == (old self).keep_list(id)
+      or (id == node
+        and message.decode(bytes) is some(list)
+        and @keep_list(id) == list
+        and list.node == node
+        and @clock(node, time) < list.terms.expires)
+  }
+
   edit site = @sites[node]
   site.node.receive(bytes, site.clock(time))
 }
@@ -108,9 +120,19 @@ pub fn City.deliver(edit self, node: NodeId, bytes: [u8], time: Moment) -> Verdi
 // Has each node do a share of its sweep, so as to finish in `steps_left` such steps.
 pub fn City.sweep(edit self, steps_left: Size, time: Moment) -> List<Discards> {
   require steps_left > 0
+  claim every piece: Size {
+    @stored_at(piece) == (old self).stored_at(piece) or (old self).is_condemned(piece, time)
+  }
+
+  claim every node: Size {
+    @keep_list(node) is none or (steps_left > 1 and @keep_list(node) == (old self).keep_list(node))
+  }
 
   one_each = List.filled_by(@sites.size + 1, bound => bound)
-  parallel.map_parts(edit @sites, one_each, (_, edit part) => {
+  parallel.map_parts(edit @sites, one_each, (at, edit part) => {
+    invariant every id in at..@sites.size { identical(@sites[id], (old @sites)[id]) }
+    invariant every id in 0..at { @sites[id].has_swept((old @sites)[id], steps_left, time) }
+
     edit site = part[0]
     discarded = site.node.sweep(site.node.unswept.ceil_div(steps_left), site.clock(time))
     lost = discarded.count(piece => @usage[Int(piece)] is :live(_))
@@ -154,6 +176,24 @@ pub spec fn City.is_recent(self, piece: Size, since: Moment) -> Bool {
 
 pub spec fn City.keep_list(self, node: Size) -> KeepList? {
   if node < @sites.size { @sites[node].node.keep_list } else { none }
+}
+
+// Whether a piece's node may discard it when the office's clock shows `time`.
+pub spec fn City.is_condemned(self, piece: Size, time: Moment) -> Bool {
+  stored = @stored_at(piece) else return false
+  home = @catalog.homes[piece]
+  may_discard(@keep_list(home), u64(piece), stored, @clock(home, time))
+}
+
+spec fn Site.has_swept(self, before: Site, steps_left: Size, time: Moment) -> Bool {
+  @node.id == before.node.id
+    and @clock_offset == before.clock_offset
+    and (@node.keep_list is none or (steps_left > 1 and @node.keep_list == before.node.keep_list))
+    and every piece: PieceId {
+      @node.pieces.get(piece) == before.node.pieces.get(piece)
+        or (before.node.pieces.get(piece) is some(stored)
+          and may_discard(before.node.keep_list, piece, stored, before.clock(time)))
+    }
 }
 
 // What residents may do from `since` on. Above all, a piece that they attach is stored anew.

@@ -76,6 +76,9 @@ pub fn Node.sweep(edit self, count: Size, clock: Moment) -> List<PieceId> {
       or (result.has(piece) and may_discard(old @keep_list, piece, stored, clock))
   }
 
+  claim every piece, _ in @pieces { (old @pieces).has(piece) }
+  claim if count >= old @unswept { @keep_list is none }
+
   var discarded = List<PieceId>()
   if @keep_list is some(list) and clock < list.terms.expires {
     end = max(@unswept - count, 0)
