@@ -72,17 +72,32 @@ pub fn Simulation.run_round(edit self) -> List<Outcome> {
   plan = @plan()
   var outcomes = List.filled(@scenario.nodes, Outcome {})
   @deliver(@network.take_delayed(), plan.began, edit outcomes)
+  marking = @mark(plan)
+  @send(plan, marking, edit outcomes)
+  @sweep(plan, edit outcomes)
+  for tick in 2 * ticks_per_phase..ticks_per_round { @pass_tick(plan, tick) }
 
+  for node, holdings in @city.audit(plan.began) { outcomes[node].holdings = holdings }
+  outcomes
+}
+
+fn Simulation.mark(edit self, plan: Plan) -> Marking {
   var marking = Marking(@city.catalog)
   for tick in 0..ticks_per_phase {
     marking.trace(@city.catalog, marking.untraced.ceil_div(ticks_per_phase - tick))
     @pass_tick(plan, tick)
   }
 
+  marking
+}
+
+fn Simulation.send(edit self, plan: Plan, marking: Marking, edit outcomes: [Outcome]) {
   messages = office.messages(plan, @city.catalog, marking, @city.stored_counts())
   for node, bytes in messages { outcomes[node].sent_bytes = bytes.size }
   @deliver(@network.carry(messages), tick_start(plan, ticks_per_phase), edit outcomes)
+}
 
+fn Simulation.sweep(edit self, plan: Plan, edit outcomes: [Outcome]) {
   for tick in ticks_per_phase..2 * ticks_per_phase {
     for node, discards in @city.sweep(2 * ticks_per_phase - tick, tick_start(plan, tick)) {
       outcomes[node].discarded += discards.garbage
@@ -91,10 +106,6 @@ pub fn Simulation.run_round(edit self) -> List<Outcome> {
 
     @pass_tick(plan, tick)
   }
-
-  for tick in 2 * ticks_per_phase..ticks_per_round { @pass_tick(plan, tick) }
-  for node, holdings in @city.audit(plan.began) { outcomes[node].holdings = holdings }
-  outcomes
 }
 
 fn Simulation.plan(self) -> Plan {
