@@ -14,7 +14,7 @@ pub data Plan {
   clock_error: Duration,  // the most that a node's clock may differ from the office's
   budget: Size,
   seed: u64,  // the same in every round
-}
+} where began <= next_begins
 
 // Returns the message for each node, which is empty if it gets none. `stored` says how many pieces
 // each node holds.

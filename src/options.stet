@@ -4,7 +4,7 @@ import settings
 import ./city { ClockError, NodeCount }
 import ./message { Round }
 import ./residents { Percent }
-import ./simulation { Scenario }
+import ./simulation { Interval, Scenario }
 
 // Simulates a city's storage nodes, sweeps them by Bloom filter, and reports the garbage left after
 // each round.
@@ -32,8 +32,6 @@ pub Options is cli.Cli {
   budget as "--budget BYTES"
   faults as "--faults PERCENT"
 }
-
-type Interval = Duration where it > 0s, "has to be more than 0s"
 
 pub data ByteCount { bytes: Size }
 

@@ -4,6 +4,7 @@
 //   second quarter  the nodes sweep
 //   second half     slack, so that a sweep ends before its list expires, even on a fast clock
 import random { Rng }
+import ./catalog { SubmissionId }
 import ./city { City, ClockError, Holdings, NodeCount }
 import ./marking { Marking }
 import ./message { Round }
@@ -15,13 +16,15 @@ import ./residents { Percent, Residents }
 const ticks_per_phase = 8
 const ticks_per_round = 4 * ticks_per_phase
 
+pub type Interval = Duration where it > 0s, "has to be more than 0s"
+
 pub data Scenario {
   nodes: NodeCount,
   submissions: Size,  // before the first round
   activity: Size,     // submissions in each round
   withdrawn: Percent,
   budget: Size,
-  interval: Duration,
+  interval: Interval,
   clock_error: ClockError,
   faults: Percent,
   seed: u64,
@@ -82,8 +85,15 @@ pub fn Simulation.run_round(edit self) -> List<Outcome> {
 }
 
 fn Simulation.mark(edit self, plan: Plan) -> Marking {
+  claim is_marked_or_recent(@city, result, plan) and result.untraced == 0
+  claim @city.follows(old @city, plan.began)
+
   var marking = Marking(@city.catalog)
   for tick in 0..ticks_per_phase {
+    invariant is_marked_or_recent(@city, marking, plan)
+    invariant @city.follows(old @city, plan.began)
+    invariant tick < ticks_per_phase or marking.untraced == 0
+
     marking.trace(@city.catalog, marking.untraced.ceil_div(ticks_per_phase - tick))
     @pass_tick(plan, tick)
   }
@@ -121,6 +131,8 @@ fn Simulation.plan(self) -> Plan {
 }
 
 fn tick_start(plan: Plan, tick: Size) -> Moment {
+  claim result >= plan.began
+
   plan.began + (plan.next_begins - plan.began) / ticks_per_round * tick
 }
 
@@ -132,6 +144,8 @@ fn Simulation.deliver(edit self, deliveries: [Delivery], time: Moment, edit outc
 
 // Moves the clocks, and then has the tick's share of the round's residents visit at even intervals.
 fn Simulation.pass_tick(edit self, plan: Plan, tick: Size) {
+  claim @city.follows(old @city, plan.began)
+
   for node in 0..@scenario.nodes { @city.set_clock(u32(node), @draw_clock_offset()) }
 
   (start, end) = (tick_start(plan, tick), tick_start(plan, tick + 1))
@@ -148,5 +162,16 @@ fn Simulation.draw_clock_offset(edit self) -> Duration {
     0 => -error
     1 => error
     else => @clock_rng.between(-error.micros(), error.micros()) * 1us
+  }
+}
+
+// Every live piece is marked or recent, unless marking has yet to reach its submission.
+spec fn is_marked_or_recent(city: City, marking: Marking, plan: Plan) -> Bool {
+  every id: SubmissionId {
+    every piece: Size {
+      if id >= marking.untraced and city.catalog.needs(id, piece) {
+        marking.marks.get(piece) == true or city.is_recent(piece, plan.began)
+      }
+    }
   }
 }
