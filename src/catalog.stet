@@ -94,6 +94,10 @@ pub spec fn Catalog.needs(self, id: SubmissionId, piece: Size) -> Bool {
     and any attachment in @submissions[id].attachments { attachment.has(piece) }
 }
 
+pub spec fn Catalog.is_live(self, piece: Size) -> Bool {
+  any id: SubmissionId { @needs(id, piece) }
+}
+
 // Whether a piece has been attached to nothing since `earlier`, nor come back to life with a draft.
 pub spec fn Catalog.has_no_new_use(self, earlier: Catalog, piece: Size) -> Bool {
   every id: SubmissionId {

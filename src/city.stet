@@ -23,6 +23,12 @@ pub type City {
   sites: List<Site>,
   usage: List<Usage> = [],  // for each piece id
 }
+  // No piece of a published submission or an open draft is ever missing from its node.
+  claim every piece: Size {
+    if @catalog.is_live(piece) { @stored_at(piece) is not none }
+  }
+
+  // Each node is in its own place, and its clock is within the stated error.
   claim every id, site in @sites {
     site.node.id == id and -@clock_error <= site.clock_offset <= @clock_error
   }
@@ -50,7 +56,11 @@ pub fn City.set_clock(edit self, node: NodeId, offset: Duration) {
 // Returns what a node's clock shows when the office's shows `time`.
 pub fn City.clock(self, node: NodeId, time: Moment) -> Moment { @sites[node].clock(time) }
 
-pub fn City.open_draft(edit self) -> SubmissionId { @catalog.open_draft() }
+pub fn City.open_draft(edit self) -> SubmissionId {
+  claim every since: Moment { @follows(old self, since) }
+
+  @catalog.open_draft()
+}
 
 // Attaches a new file, with a piece on each of `homes`.
 pub fn City.upload(edit self, draft: SubmissionId, homes: [NodeId], time: Moment) {
@@ -85,9 +95,15 @@ pub fn City.attach(edit self, draft: SubmissionId, attachment: Attachment, time:
   }
 }
 
-pub fn City.publish(edit self, draft: SubmissionId) { @catalog.publish(draft) }
+pub fn City.publish(edit self, draft: SubmissionId) {
+  claim every since: Moment { @follows(old self, since) }
+
+  @catalog.publish(draft)
+}
 
 pub fn City.withdraw(edit self, draft: SubmissionId, time: Moment) {
+  claim @follows(old self, time)
+
   @catalog.withdraw(draft)
   for attachment in @catalog.submissions[draft].attachments {
     for edit usage in @usage[attachment.first..attachment.end] {
@@ -120,6 +136,10 @@ pub fn City.deliver(edit self, node: NodeId, bytes: [u8], time: Moment) -> Verdi
 // Has each node do a share of its sweep, so as to finish in `steps_left` such steps.
 pub fn City.sweep(edit self, steps_left: Size, time: Moment) -> List<Discards> {
   require steps_left > 0
+  proved require every piece: Size {
+    if @catalog.is_live(piece) { not @is_condemned(piece, time) }
+  }
+
   claim every piece: Size {
     @stored_at(piece) == (old self).stored_at(piece) or (old self).is_condemned(piece, time)
   }

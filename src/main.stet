@@ -16,10 +16,14 @@ fn main() -> u8 {
 
 // Runs the rounds, prints the report and returns the exit code.
 fn run(edit simulation: Simulation, chosen: Options) -> u8 {
+  proved require simulation.is_between_rounds()
+
   Console.print(report.opening(simulation.city.audit(Moment.epoch()), chosen.budget.bytes))
 
   var lost: Size = 0
   for round in 1..=chosen.rounds {
+    invariant simulation.is_between_rounds()
+
     outcomes = simulation.run_round()
     lost += outcomes.sum(outcome => outcome.lost)
     Console.print(report.round_row(round, outcomes))

@@ -25,6 +25,8 @@ pub fn Residents.visit(edit self, edit city: City, time: Moment) {
   @upload(edit city, opened, time)
 
   for _ in 0..@rng.between(0, max_extra_attachments) {
+    invariant city.follows(old city, time)
+
     draft = @open_drafts[@rng.below(@open_drafts.size)]
     if @rng.below(100) < reattach_percent {
       city.attach(draft, @earlier_attachment(city), time)

@@ -61,6 +61,8 @@ pub type Simulation {
 
 // Each part draws its own random numbers, so a seed gives the same city under any budget or faults.
 pub fn Simulation.new(scenario: Scenario) -> Simulation {
+  claim result.is_between_rounds()
+
   var city = City(scenario.nodes, scenario.clock_error)
   var residents = Residents(random.stream(scenario.seed, 0), scenario.withdrawn)
   for _ in 0..scenario.submissions { residents.visit(edit city, Moment.epoch()) }
@@ -71,10 +73,14 @@ pub fn Simulation.new(scenario: Scenario) -> Simulation {
 
 // Returns an Outcome for each node.
 pub fn Simulation.run_round(edit self) -> List<Outcome> {
+  proved require @is_between_rounds()
+  claim @is_between_rounds()
+
   @round += 1
   plan = @plan()
   var outcomes = List.filled(@scenario.nodes, Outcome {})
   @deliver(@network.take_delayed(), plan.began, edit outcomes)
+  prove has_no_lists(@city)
   marking = @mark(plan)
   @send(plan, marking, edit outcomes)
   @sweep(plan, edit outcomes)
@@ -102,13 +108,27 @@ fn Simulation.mark(edit self, plan: Plan) -> Marking {
 }
 
 fn Simulation.send(edit self, plan: Plan, marking: Marking, edit outcomes: [Outcome]) {
+  proved require plan.clock_error == @city.clock_error
+  proved require has_no_lists(@city) and @network.delayed.is_empty()
+  proved require is_marked_or_recent(@city, marking, plan)
+  claim has_safe_lists(@city, plan)
+  claim every late in @network.delayed {
+    is_outdated_from(late.bytes, plan.next_begins, plan.clock_error)
+  }
+
   messages = office.messages(plan, @city.catalog, marking, @city.stored_counts())
   for node, bytes in messages { outcomes[node].sent_bytes = bytes.size }
   @deliver(@network.carry(messages), tick_start(plan, ticks_per_phase), edit outcomes)
 }
 
 fn Simulation.sweep(edit self, plan: Plan, edit outcomes: [Outcome]) {
+  proved require has_safe_lists(@city, plan)
+  claim has_no_lists(@city)
+
   for tick in ticks_per_phase..2 * ticks_per_phase {
+    invariant has_safe_lists(@city, plan)
+    invariant tick < 2 * ticks_per_phase or has_no_lists(@city)
+
     for node, discards in @city.sweep(2 * ticks_per_phase - tick, tick_start(plan, tick)) {
       outcomes[node].discarded += discards.garbage
       outcomes[node].lost += discards.lost
@@ -137,6 +157,15 @@ fn tick_start(plan: Plan, tick: Size) -> Moment {
 }
 
 fn Simulation.deliver(edit self, deliveries: [Delivery], time: Moment, edit outcomes: [Outcome]) {
+  claim every piece: Size { @city.stored_at(piece) == (old @city).stored_at(piece) }
+  claim every node: Size {
+    @city.keep_list(node) == (old @city).keep_list(node)
+      or (@city.keep_list(node) is some(list)
+        and list.node == node
+        and time - @city.clock_error < list.terms.expires
+        and any delivery in deliveries { message.decode(delivery.bytes) == list })
+  }
+
   for delivery in deliveries {
     outcomes[delivery.to].verdicts.push(@city.deliver(delivery.to, delivery.bytes, time))
   }
@@ -171,6 +200,38 @@ spec fn is_marked_or_recent(city: City, marking: Marking, plan: Plan) -> Bool {
     every piece: Size {
       if id >= marking.untraced and city.catalog.needs(id, piece) {
         marking.marks.get(piece) == true or city.is_recent(piece, plan.began)
+      }
+    }
+  }
+}
+
+// No sweep is under way, and a message that's still in the network is too late for the next round.
+pub spec fn Simulation.is_between_rounds(self) -> Bool {
+  next_begins = Moment.epoch() + @scenario.interval * (Int(@round) + 1)
+  has_no_lists(@city) and every late in @network.delayed {
+    is_outdated_from(late.bytes, next_begins, @city.clock_error)
+  }
+}
+
+spec fn has_no_lists(city: City) -> Bool {
+  every node: Size { city.keep_list(node) is none }
+}
+
+// Whether a message has expired by the office's time `time`, even on the slowest clock.
+spec fn is_outdated_from(bytes: [u8], time: Moment, clock_error: Duration) -> Bool {
+  if message.decode(bytes) is some(list) { list.terms.expires <= time - clock_error } else { true }
+}
+
+// Every list spares the recent pieces, and its filter keeps all the node's other live ones.
+spec fn has_safe_lists(city: City, plan: Plan) -> Bool {
+  every node: Size {
+    if city.keep_list(node) is some(list) {
+      list.terms.spare_from <= plan.began - city.clock_error and every piece: Size {
+        if city.catalog.is_live(piece)
+            and city.catalog.homes.get(piece) is some(home)
+            and home == node {
+          city.is_recent(piece, plan.began) or list.filter.keeps(u64(piece))
+        }
       }
     }
   }
