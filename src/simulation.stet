@@ -75,6 +75,33 @@ pub fn Simulation.new(scenario: Scenario) -> Simulation {
 pub fn Simulation.run_round(edit self) -> List<Outcome> {
   proved require @is_between_rounds()
   claim @is_between_rounds()
+  claim @round == old @round + 1
+
+  // A piece that's uploaded or reattached in a round outlasts it, even if its draft is withdrawn.
+  claim every id: SubmissionId {
+    every piece: Size {
+      if @city.catalog.times_attached(id, piece) > (old @city.catalog).times_attached(id, piece) {
+        @city.stored_at(piece) is not none
+      }
+    }
+  }
+
+  // Nodes only sweep against this round's lists, whose hashing no other round has.
+  claim before City.sweep(city, _, _) {
+    every node: Size {
+      if city.keep_list(node) is some(list) {
+        list.terms.round == old @round + 1
+          and list.filter.seed == old @scenario.seed +% u64(list.terms.round)
+      }
+    }
+  }
+
+  // The messages that the network is given fit the budget together.
+  claim before Network.carry(_, messages) {
+    messages.sum(bytes => bytes.size) <= old @scenario.budget
+  }
+
+  claim Network.carry.calls.size == 1
 
   @round += 1
   plan = @plan()
@@ -84,7 +111,12 @@ pub fn Simulation.run_round(edit self) -> List<Outcome> {
   marking = @mark(plan)
   @send(plan, marking, edit outcomes)
   @sweep(plan, edit outcomes)
-  for tick in 2 * ticks_per_phase..ticks_per_round { @pass_tick(plan, tick) }
+  for tick in 2 * ticks_per_phase..ticks_per_round {
+    invariant spares_recent(old @city, @city, plan)
+    invariant has_no_lists(@city)
+
+    @pass_tick(plan, tick)
+  }
 
   for node, holdings in @city.audit(plan.began) { outcomes[node].holdings = holdings }
   outcomes
@@ -112,6 +144,7 @@ fn Simulation.send(edit self, plan: Plan, marking: Marking, edit outcomes: [Outc
   proved require has_no_lists(@city) and @network.delayed.is_empty()
   proved require is_marked_or_recent(@city, marking, plan)
   claim has_safe_lists(@city, plan)
+  claim spares_recent(old @city, @city, plan)
   claim every late in @network.delayed {
     is_outdated_from(late.bytes, plan.next_begins, plan.clock_error)
   }
@@ -122,11 +155,13 @@ fn Simulation.send(edit self, plan: Plan, marking: Marking, edit outcomes: [Outc
 }
 
 fn Simulation.sweep(edit self, plan: Plan, edit outcomes: [Outcome]) {
-  proved require has_safe_lists(@city, plan)
+  proved require plan.clock_error == @city.clock_error and has_safe_lists(@city, plan)
   claim has_no_lists(@city)
+  claim spares_recent(old @city, @city, plan)
 
   for tick in ticks_per_phase..2 * ticks_per_phase {
     invariant has_safe_lists(@city, plan)
+    invariant spares_recent(old @city, @city, plan)
     invariant tick < 2 * ticks_per_phase or has_no_lists(@city)
 
     for node, discards in @city.sweep(2 * ticks_per_phase - tick, tick_start(plan, tick)) {
@@ -222,7 +257,7 @@ spec fn is_outdated_from(bytes: [u8], time: Moment, clock_error: Duration) -> Bo
   if message.decode(bytes) is some(list) { list.terms.expires <= time - clock_error } else { true }
 }
 
-// Every list spares the recent pieces, and its filter keeps all the node's other live ones.
+// Every list is this round's, and its filter keeps all its node's live pieces that aren't recent.
 spec fn has_safe_lists(city: City, plan: Plan) -> Bool {
   every node: Size {
     if city.keep_list(node) is some(list) {
@@ -233,6 +268,17 @@ spec fn has_safe_lists(city: City, plan: Plan) -> Bool {
           city.is_recent(piece, plan.began) or list.filter.keeps(u64(piece))
         }
       }
+    }
+  }
+}
+
+// Whatever was recent in `earlier`, or has been attached since, is on its node and recent in
+// `city`.
+spec fn spares_recent(earlier: City, city: City, plan: Plan) -> Bool {
+  every piece: Size {
+    if earlier.is_recent(piece, plan.began)
+        or not city.catalog.has_no_new_use(earlier.catalog, piece) {
+      city.is_recent(piece, plan.began)
     }
   }
 }
