@@ -28,6 +28,7 @@ pub fn Catalog.new() -> Catalog { Catalog {} }
 
 pub fn Catalog.open_draft(edit self) -> SubmissionId {
   claim every piece: Size { @has_no_new_use(old self, piece) }
+  claim every piece: Size { @holders(piece) == (old self).holders(piece) }
 
   @submissions.push(Submission { status: :draft, attachments: [] })
   @submissions.size - 1
@@ -37,6 +38,7 @@ pub fn Catalog.open_draft(edit self) -> SubmissionId {
 pub fn Catalog.register(edit self, homes: [NodeId]) -> Attachment {
   claim @homes == old @homes + homes
   claim every piece: Size { @has_no_new_use(old self, piece) }
+  claim every piece: Size { @holders(piece) == (old self).holders(piece) }
 
   first = @homes.size
   @homes.extend(homes)
@@ -54,12 +56,17 @@ pub fn Catalog.attach(edit self, draft: SubmissionId, attachment: Attachment) {
     }
   }
 
+  claim every piece: Size {
+    @holders(piece) == (old self).holders(piece) + if attachment.has(piece) { 1 } else { 0 }
+  }
+
   @submissions[draft].attachments.push(attachment)
 }
 
 pub fn Catalog.publish(edit self, draft: SubmissionId) {
   require @is_draft(draft)
   claim every piece: Size { @has_no_new_use(old self, piece) }
+  claim every piece: Size { @holders(piece) == (old self).holders(piece) }
 
   @submissions[draft].status = :published
 }
@@ -68,6 +75,9 @@ pub fn Catalog.publish(edit self, draft: SubmissionId) {
 pub fn Catalog.withdraw(edit self, draft: SubmissionId) {
   require @is_draft(draft)
   claim every piece: Size { @has_no_new_use(old self, piece) }
+  claim every piece: Size {
+    @holders(piece) == (old self).holders(piece) - times_in(@submissions[draft].attachments, piece)
+  }
 
   @submissions[draft].status = :withdrawn
 }
@@ -80,11 +90,7 @@ pub spec fn Attachment.has(self, piece: Size) -> Bool { @first <= piece < @end }
 
 // How many times a piece has ever been attached to a submission.
 pub spec fn Catalog.times_attached(self, id: SubmissionId, piece: Size) -> Int {
-  if id < @submissions.size {
-    @submissions[id].attachments.count(attachment => attachment.has(piece))
-  } else {
-    0
-  }
+  if id < @submissions.size { times_in(@submissions[id].attachments, piece) } else { 0 }
 }
 
 // Whether a piece belongs to this submission, and that's published or still an open draft.
@@ -96,6 +102,19 @@ pub spec fn Catalog.needs(self, id: SubmissionId, piece: Size) -> Bool {
 
 pub spec fn Catalog.is_live(self, piece: Size) -> Bool {
   any id: SubmissionId { @needs(id, piece) }
+}
+
+// How many times the published submissions and open drafts have a piece between them.
+pub spec fn Catalog.holders(self, piece: Size) -> Int {
+  claim result >= 0 and (result > 0) == @is_live(piece)
+
+  @submissions.sum(submission => {
+    if submission.status is :withdrawn { 0 } else { times_in(submission.attachments, piece) }
+  })
+}
+
+pub spec fn times_in(attachments: [Attachment], piece: Size) -> Int {
+  attachments.count(attachment => attachment.has(piece))
 }
 
 // Whether a piece has been attached to nothing since `earlier`, nor come back to life with a draft.

@@ -2,7 +2,7 @@
 // pieces are live. Times here are the office's, and each node is told what its own clock shows.
 import parallel
 import ./bloom { PieceId }
-import ./catalog { Attachment, Catalog, SubmissionId }
+import ./catalog { Attachment, Catalog, SubmissionId, times_in }
 import ./message { KeepList, NodeId }
 import ./node { Node, Verdict, may_discard }
 
@@ -27,6 +27,10 @@ pub type City {
   claim every piece: Size {
     if @catalog.is_live(piece) { @stored_at(piece) is not none }
   }
+
+  // The counts that judge the sweeps agree with the catalog.
+  claim @usage.size == @catalog.homes.size
+  claim every piece, usage in @usage { usage.counts(@catalog.holders(piece)) }
 
   // Each node is in its own place, and its clock is within the stated error.
   claim every id, site in @sites {
@@ -89,6 +93,12 @@ pub fn City.attach(edit self, draft: SubmissionId, attachment: Attachment, time:
       }
     }
 
+    invariant every other, usage in @usage {
+      usage.counts(
+        (old @catalog).holders(other) + if attachment.first <= other < piece { 1 } else { 0 }
+      )
+    }
+
     edit site = @sites[@catalog.homes[piece]]
     site.node.store(u64(piece), site.clock(time))
     @usage[piece] = if @usage[piece] is :live(holders) { :live(holders + 1) } else { :live(1) }
@@ -105,8 +115,20 @@ pub fn City.withdraw(edit self, draft: SubmissionId, time: Moment) {
   claim @follows(old self, time)
 
   @catalog.withdraw(draft)
-  for attachment in @catalog.submissions[draft].attachments {
-    for edit usage in @usage[attachment.first..attachment.end] {
+  attachments = @catalog.submissions[draft].attachments
+  for at, attachment in attachments {
+    invariant every piece, usage in @usage {
+      usage.counts((old @catalog).holders(piece) - times_in(attachments[..at], piece))
+    }
+
+    for piece in attachment.first..attachment.end {
+      invariant every other, usage in @usage {
+        done = times_in(attachments[..at], other)
+          + if attachment.first <= other < piece { 1 } else { 0 }
+        usage.counts((old @catalog).holders(other) - done)
+      }
+
+      edit usage = @usage[piece]
       :live(holders) = usage else panic("a draft's pieces are live")
       usage = if holders > 1 { :live(holders - 1) } else { :orphaned(time) }
     }
@@ -162,22 +184,40 @@ pub fn City.sweep(edit self, steps_left: Size, time: Moment) -> List<Discards> {
 
 // Looks at every piece on every node.
 pub fn City.audit(self, round_began: Moment) -> List<Holdings> {
-  parallel.map(@sites, site => {
-    var holdings = Holdings {}
-    for piece, _ in site.node.pieces {
-      match @usage[Int(piece)] {
-        :live(_) => holdings.live += 1
-        :orphaned(since) if since < round_began => holdings.missed += 1
-        :orphaned(_) => holdings.fresh += 1
-      }
-    }
+  claim result.size == @sites.size
+  claim every node, holdings in result { @is_described_by(node, holdings) }
 
-    holdings
-  })
+  parallel.map(@sites, site => @holdings_of(site.node, round_began))
+}
+
+fn City.holdings_of(self, node: Node, round_began: Moment) -> Holdings {
+  claim result.describes(node.pieces.entry_list(), @catalog)
+
+  var holdings = Holdings {}
+  spec var seen = 0
+  for piece, _ in node.pieces {
+    invariant holdings.describes(node.pieces.entry_list()[..seen], @catalog)
+
+    spec seen += 1
+    match @usage[Int(piece)] {
+      :live(_) => holdings.live += 1
+      :orphaned(since) if since < round_began => holdings.missed += 1
+      :orphaned(_) => holdings.fresh += 1
+    }
+  }
+
+  holdings
 }
 
 pub fn City.holds(self, node: NodeId, piece: PieceId) -> Bool {
   @sites[node].node.pieces.has(piece)
+}
+
+spec fn Usage.counts(self, expected: Int) -> Bool {
+  match self {
+    :live(holders) => holders == expected and expected > 0
+    :orphaned(_) => expected == 0
+  }
 }
 
 // When a piece was last stored, by its node's clock. It's none if the node doesn't have the piece.
@@ -226,4 +266,14 @@ pub spec fn City.follows(self, earlier: City, since: Moment) -> Bool {
         or (@stored_at(piece) == earlier.stored_at(piece)
           and @catalog.has_no_new_use(earlier.catalog, piece))
     }
+}
+
+// Whether `holdings` says how many of a node's pieces are live, and how many are garbage.
+pub spec fn City.is_described_by(self, node: Size, holdings: Holdings) -> Bool {
+  node < @sites.size and holdings.describes(@sites[node].node.pieces.entry_list(), @catalog)
+}
+
+spec fn Holdings.describes(self, pieces: [MapEntry<PieceId, Moment>], catalog: Catalog) -> Bool {
+  live = pieces.count(entry => entry.key < catalog.homes.size and catalog.is_live(Int(entry.key)))
+  @live == live and @missed + @fresh == pieces.size - live
 }

@@ -57,7 +57,7 @@ pub type Simulation {
   clock_rng: Rng,
   round: Round = 0,
 }
-  claim @city.clock_error == @scenario.clock_error
+  claim @city.clock_error == @scenario.clock_error and @city.node_count() == @scenario.nodes
 
 // Each part draws its own random numbers, so a seed gives the same city under any budget or faults.
 pub fn Simulation.new(scenario: Scenario) -> Simulation {
@@ -102,6 +102,10 @@ pub fn Simulation.run_round(edit self) -> List<Outcome> {
   }
 
   claim Network.carry.calls.size == 1
+
+  // Each outcome gives the live pieces and the garbage that are really on its node.
+  claim result.size == @scenario.nodes
+  claim every node, outcome in result { @city.is_described_by(node, outcome.holdings) }
 
   @round += 1
   plan = @plan()
