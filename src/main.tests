@@ -55,6 +55,19 @@ table WrongOption | arguments: Str                       | problem: Str {
   too_long        | "--rounds 7000000"                   | "--rounds and --interval make a run that's longer than 18,000 years"
 }
 
+test "the greatest clock error and the longest run are accepted, and no more" with scenarios {
+  with_tool(() => {
+    (arguments, exit_code) = each(
+      ("--interval 4s --clock-error 1s", 0),
+      ("--interval 4s --clock-error 1000001us", 2),
+      ("--interval 40000000h --rounds 2", 0),
+      ("--interval 40000000h --rounds 3", 2),
+    )
+
+    expect run_command("--submissions 10 --activity 1 {arguments}").exit_code == exit_code
+  })
+}
+
 test "a wrong option is refused before any work" with scenarios {
   with_tool(() => {
     for wrong in WrongOption.all {
@@ -76,4 +89,18 @@ test "a lost piece ends the run with that round, and the exit code is 1" {
     Console.print.calls.map(call => call.args.t) else panic("one round ran")
   expect row.starts_with("1 ")
   expect closing == "\nFailed: {live.with_commas()} live pieces discarded."
+}
+
+test "a single lost piece is enough to fail the run" {
+  var losses = Set<Int>()
+  for seed in 0..20 {
+    chosen = Options { nodes: 2, submissions: 1, activity: 0, seed: u64(seed), by_node: false }
+    var simulation = Simulation(chosen.scenario())
+    live = simulation.city.audit(Moment.epoch())[1].live
+    sabotage(edit simulation, 1)
+    expect run(edit simulation, chosen) == if live == 0 { 0 } else { 1 }
+    losses.add(live)
+  }
+
+  expect losses.has(0) and losses.has(1)
 }

@@ -22,3 +22,11 @@ test "a wholly faulty network has every kind of fault, and delivers nothing prop
 
   expect seen == Set.of(Fault.all)
 }
+
+test "about the stated share of messages is mishandled" {
+  (percent, low, high) = each((0, 0, 0), (30, 540, 660), (100, 2000, 2000))
+  var network = Network(random.new(1), percent)
+  sent: List<List<u8>> = List.filled_by(2000, node => copy u32(node).le_bytes())
+  sound = network.carry(sent).count(delivery => delivery.bytes == sent[delivery.to])
+  expect low <= sent.size - sound <= high
+}

@@ -14,4 +14,5 @@ test "a round's row adds up its nodes" {
       + "1 sent, 1 accepted, 2 outdated"
 }
 
+expect closing(1) == "Failed: 1 live piece discarded."
 expect closing(2) == "Failed: 2 live pieces discarded."

@@ -145,9 +145,8 @@ test "clocks jump about within a round" {
 }
 
 // Stands in for a bug. The node accepts a list that keeps nothing, ahead of the next round's own.
-pub fn sabotage(edit simulation: Simulation, node: u32) {
-  far_off = Moment.epoch() + simulation.scenario.interval * 1000
-  terms = Terms { round: simulation.round + 1, spare_from: far_off, expires: far_off }
+pub fn sabotage(edit simulation: Simulation, node: u32, expires: Moment = Moment.epoch() + 1000h) {
+  terms = Terms { round: simulation.round + 1, spare_from: expires, expires }
   forged = message.encode(KeepList { node, terms, filter: bloom.build([], 1, 0) })
   expect simulation.city.deliver(node, forged, Moment.epoch()) == :accepted
 }
@@ -159,4 +158,50 @@ test "a round counts every live piece that a node discards" {
   outcomes = simulation.run_round()
   expect held.live > 0 and outcomes.map(outcome => outcome.lost) == [0, held.live, 0]
   expect outcomes[1].discarded == held.garbage() and outcomes[1].holdings == Holdings {}
+}
+
+// Round 1 runs from hour 24 to hour 48, so its second quarter is from hour 30 to hour 36.
+test "a sweep is spread evenly over the round's second quarter" {
+  (expires, quarters_swept) = each((30h, 0), (31h + 30m, 1), (33h, 2), (36h, 4))
+  var simulation = Simulation(Scenario { ..quiet, clock_error: 0s })
+  before = simulation.city.stored_counts()[0]
+  sabotage(edit simulation, 0, Moment.epoch() + expires)
+  _ = simulation.run_round()
+  swept = before - simulation.city.stored_counts()[0]
+  expect 0 <= swept - before * quarters_swept / 4 < ticks_per_phase
+}
+
+test "lists arrive after the first quarter, so too fast a clock finds them expired" {
+  (error, is_late) = each((9h - 1us, false), (9h, true))  // 6h + error against 24h - error
+  var simulation = Simulation(Scenario { ..quiet, nodes: 20, budget: 1 << 20, clock_error: error })
+  expect simulation.run_round().any(outcome => outcome.verdicts.has(:outdated)) == is_late
+}
+
+test "marking goes on while residents upload, and so misses some live pieces" {
+  var simulation = Simulation(Scenario { ..quiet, activity: 400 })
+  pieces_before = simulation.city.catalog.homes.size
+  marks = simulation.mark(simulation.plan()).marks
+  expect marks.size > pieces_before
+  expect simulation.live_pieces().any(piece => marks.get(piece) == false)
+}
+
+test "residents visit all through a tick, and not just as it begins" {
+  var simulation = Simulation(Scenario { ..quiet, submissions: 0, activity: 640, withdrawn: 100 })
+  simulation.pass_tick(simulation.plan(), 0)  // A tick lasts 45 minutes.
+  garbage_by = [0m, 15m, 30m, 45m].map(time => {
+    simulation.city.audit(Moment.epoch() + time).sum(held => held.missed)
+  })
+
+  expect 0 == garbage_by[0] < garbage_by[1] < garbage_by[2] < garbage_by[3] == simulation.garbage()
+}
+
+test "the seed chooses the clocks and the faults too" {
+  scenario = Scenario { ..quiet, nodes: 20, submissions: 0, faults: 50 }
+  var first = Simulation(scenario), second = Simulation(Scenario { ..scenario, seed: 2 })
+  _ = first.run_round()
+  _ = second.run_round()
+  expect first.clock_offsets() != second.clock_offsets()
+
+  messages: List<List<u8>> = List.filled(20, [0])
+  expect first.network.carry(messages) != second.network.carry(messages)
 }
