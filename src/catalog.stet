@@ -24,6 +24,15 @@ pub type Catalog {
     every attachment in submission.attachments { attachment.end <= @homes.size }
   }
 
+  // No submission is forgotten or loses an attachment, and only an open draft ever changes.
+  claim every method {
+    every id, before in old @submissions {
+      @submissions.get(id) is some(after)
+        and before.attachments.is_prefix_of(after.attachments)
+        and (before.status is :draft or after == before)
+    }
+  }
+
 pub fn Catalog.new() -> Catalog { Catalog {} }
 
 pub fn Catalog.open_draft(edit self) -> SubmissionId {
