@@ -130,11 +130,15 @@ fn Simulation.mark(edit self, plan: Plan) -> Marking {
   claim is_marked_or_recent(@city, result, plan) and result.untraced == 0
   claim @city.follows(old @city, plan.began)
 
+  // It's spread over the ticks, so that residents can race with it.
+  spec share = (old @city.catalog).submissions.size.ceil_div(ticks_per_phase)
+  claim before Marking.trace(_, _, count) { count <= share }
+
   var marking = Marking(@city.catalog)
   for tick in 0..ticks_per_phase {
     invariant is_marked_or_recent(@city, marking, plan)
     invariant @city.follows(old @city, plan.began)
-    invariant tick < ticks_per_phase or marking.untraced == 0
+    invariant marking.untraced <= share * (ticks_per_phase - tick)
 
     marking.trace(@city.catalog, marking.untraced.ceil_div(ticks_per_phase - tick))
     @pass_tick(plan, tick)
@@ -265,7 +269,7 @@ spec fn is_outdated_from(bytes: [u8], time: Moment, clock_error: Duration) -> Bo
 spec fn has_safe_lists(city: City, plan: Plan) -> Bool {
   every node: Size {
     if city.keep_list(node) is some(list) {
-      list.terms.spare_from <= plan.began - city.clock_error and every piece: Size {
+      list.terms == plan.terms() and list.filter.seed == plan.hash_seed() and every piece: Size {
         if city.catalog.is_live(piece)
             and city.catalog.homes.get(piece) is some(home)
             and home == node {
@@ -276,8 +280,7 @@ spec fn has_safe_lists(city: City, plan: Plan) -> Bool {
   }
 }
 
-// Whatever was recent in `earlier`, or has been attached since, is on its node and recent in
-// `city`.
+// Whatever was recent in `earlier`, or has been attached since, is still recent in `city`.
 spec fn spares_recent(earlier: City, city: City, plan: Plan) -> Bool {
   every piece: Size {
     if earlier.is_recent(piece, plan.began)
