@@ -41,24 +41,48 @@ src/message.stet.
 
 ## What's proved
 
-- Marking marks every piece of each submission that it visits, unless that's withdrawn by then.
-- A node's filter keeps every marked piece of that node, however small it is, and the message reads
-  back as it was written.
-- A round's messages together never exceed the budget.
-- A node only accepts a message that's intact, addressed to it, unexpired and newer than its last.
-  A message with one byte changed, or that's cut short or lengthened, is never taken as intact.
+These hold for the whole simulation, from `main` down, with any options. The claims are on `City` in
+src/city.stet and on `Simulation.run_round` in src/simulation.stet.
+
+- No live piece is discarded, however small the filter. Every piece of a published submission or an
+  open draft is on its node after each upload, delivery and step of a sweep.
+- A piece that's uploaded or reattached during a round is on its node when that round ends, even if
+  its draft has been withdrawn by then.
+- A node only sweeps against a list that's addressed to it and is from the current round, whichever
+  of its five faults the network commits. No two rounds' lists have the same hashing seed.
+- The messages that are sent in a round together never exceed the budget.
+- The counts of live pieces and of garbage that a round gives for each node are true of what that
+  node holds, judged by the catalog.
+
+They rest on these, which are proved too:
+
+- Attaching a piece stores it anew, at the time that its node's clock shows, and no clock is ever
+  further out than the stated error.
+- When marking ends, every live piece is either marked or recent. A node's filter keeps all of its
+  marked pieces, and its list spares the recent ones, even on the slowest clock.
+- Only an open draft ever changes, and no submission loses an attachment.
+- A message reads back as it was written. One with a byte changed, or that's cut short or
+  lengthened, is never taken as intact.
+- A node accepts a message if, and only if, it's intact and well formed, addressed to that node,
+  unexpired, and from a later round than any that the node has accepted before.
 - A node only discards a piece if it has accepted a list that hasn't expired, the filter doesn't
-  keep the piece, and the piece is older than the list's cutoff.
-- If a node's clock is within the stated error, a list can't discard a piece that was stored after
-  its marking began, and can't discard anything once the next round begins.
-- No two rounds have the same hashing seed.
+  keep the piece, and the piece is older than the list's cutoff. Within the stated clock error, a
+  list can't discard anything once the next round begins.
+
+The proofs are about calls that return. Outside src/bloom.stet and src/message.stet, they don't rule
+out a panic, and nowhere do they rule out running out of memory.
 
 ## What's only tested or checked
 
-- That the simulation puts those parts together properly, so that no live piece is lost. Above all,
-  attaching a piece has to store it anew. This is tested on generated scenarios. Every run also
-  checks each discarded piece against reference counts that the office and the nodes never see.
-- That a node does discard the garbage that its filter doesn't keep, that filters make as few
-  mistakes as theory says, and that a new seed makes different ones.
-- That the budget is divided well, and that the report's numbers are right.
-- Damage to more than one byte is left to a CRC-64. That catches accidents, and not forgeries.
+- That anything is collected at all, since a node that never discarded would keep every rule above.
+  Tests show that a node discards the garbage that its filter doesn't keep, that filters make as few
+  mistakes as theory says, that a new seed makes different ones, and that the budget is divided well.
+- That the simulation is as hard as it says: clocks disagree up to the stated error, residents are
+  active while the nodes sweep, and the network mishandles its share of the messages.
+- That the options reach the simulation, and that the report adds up and prints its numbers
+  properly. The `bytes sent`, `discarded`, `missed` and `filters` columns are only tested.
+- Every run also checks each discarded piece against reference counts that the office and the nodes
+  never see. Those counts are proved to agree with the catalog. That a loss would be counted,
+  reported and end the run with 1 is tested, by slipping a node a forged list.
+- A change to more than one byte, which this network never makes, is left to a CRC-64. That catches
+  accidents, and not forgeries.
