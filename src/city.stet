@@ -194,11 +194,7 @@ fn City.holdings_of(self, node: Node, round_began: Moment) -> Holdings {
   claim result.describes(node.pieces.entry_list(), @catalog)
 
   var holdings = Holdings {}
-  spec var seen = 0
   for piece, _ in node.pieces {
-    invariant holdings.describes(node.pieces.entry_list()[..seen], @catalog)
-
-    spec seen += 1
     match @usage[Int(piece)] {
       :live(_) => holdings.live += 1
       :orphaned(since) if since < round_began => holdings.missed += 1

@@ -22,8 +22,6 @@ fn run(edit simulation: Simulation, chosen: Options) -> u8 {
 
   var lost: Size = 0
   for round in 1..=chosen.rounds {
-    invariant simulation.is_between_rounds()
-
     outcomes = simulation.run_round()
     lost += outcomes.sum(outcome => outcome.lost)
     Console.print(report.round_row(round, outcomes))

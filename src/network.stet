@@ -39,6 +39,8 @@ pub fn Network.carry(edit self, take messages: List<List<u8>>) -> List<Delivery>
       }
       some(:cut_short) => {
         delivery.bytes.truncate(@rng.below(delivery.bytes.size))
+
+        // What's left can't be read, since its header gives another size.
         proof message.changed_size_is_refused(delivery.bytes, good)
       }
       some(:wrong_node) => delivery.to = u32((node + 1) % node_count)

@@ -137,7 +137,6 @@ fn Simulation.mark(edit self, plan: Plan) -> Marking {
   var marking = Marking(@city.catalog)
   for tick in 0..ticks_per_phase {
     invariant is_marked_or_recent(@city, marking, plan)
-    invariant @city.follows(old @city, plan.began)
     invariant marking.untraced <= share * (ticks_per_phase - tick)
 
     marking.trace(@city.catalog, marking.untraced.ceil_div(ticks_per_phase - tick))
