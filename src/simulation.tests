@@ -90,6 +90,13 @@ test "with nothing new, each round catches most of what the last one missed" {
   expect simulation.garbage() == 0
 }
 
+test "with bytes to spare, small nodes' filters miss under 0.01 pieces each" {
+  scenario = Scenario { ..quiet, nodes: 3000, submissions: 3000, withdrawn: 90, budget: 1 << 30 }
+  var simulation = Simulation(scenario)
+  filters = simulation.run_round().count(outcome => outcome.sent_bytes > 0)
+  expect filters > 2000 and simulation.garbage() < filters / 100
+}
+
 test "a budget with room for only one filter still cleans every node in the end" {
   var simulation = Simulation(Scenario { ..quiet, submissions: 100, budget: 85 })
   for _ in 0..60 {
