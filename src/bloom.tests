@@ -42,6 +42,24 @@ test "mistakes are about as common as the estimate says" {
   expect (measured / false_keep_rate(2000, size) - 1.0).abs() < 0.15
 }
 
+type FewIds = Int where 1 <= it <= 100
+type BytesEach = Int where 1 <= it <= 6
+
+// The estimate assumes that each probe lands by itself, wherever an id's other probes did.
+test "a filter of any shape keeps another id only as often as chance sets all its bits" (
+  count: FewIds,
+  bytes_each: BytesEach,
+  seed: u64,
+) {
+  filter = build(ids_between(0, count), count * bytes_each, seed)
+  bits_set = filter.bits.sum(byte => Int(byte.count_ones()))
+  expected = 20_000.0 * (F64(bits_set) / F64(8 * filter.bits.size)).powi(filter.probes)
+  kept = ids_between(count, count + 20_000).count(id => filter.keeps(id))
+
+  // Chance alone would stray this far in fewer than one run in 10^10.
+  expect (F64(kept) - expected).abs() < 7.0 * expected.sqrt() + 10.0
+}
+
 test "the estimate is the textbook's: 1% at 9.6 bits for each piece" {
   expect best_probes(1000, 1200) == 7
   expect false_keep_rate(1000, 1200).to_fixed(3) == "0.010"
