@@ -47,6 +47,7 @@ pub fn Filter.keeps(self, id: PieceId) -> Bool {
 }
 
 // Estimates the share of other ids that a filter of `size` bytes keeps, if it's built from `count`.
+// This is the textbook's formula, which runs low for a table of only a few bytes.
 pub fn false_keep_rate(count: Size, size: TableSize) -> F64 {
   probes = best_probes(count, size)
   share_set = 1.0 - (-F64(probes) * F64(count) / F64(8 * size)).exp()
@@ -62,12 +63,13 @@ fn best_probes(count: Size, size: TableSize) -> Probes {
 // The seed is mixed first, so that nearby seeds don't merely swap the hashes of nearby ids.
 fn hash_of(id: PieceId, seed: u64) -> u64 { splitmix.mix(id ^ splitmix.mix(seed)) }
 
-// Returns one of a hash's bit positions, by double hashing. A multiplication scales it to the
-// table, so any size will do, with no division.
+// Returns one of a hash's bit positions. Each is mixed afresh, because evenly spaced ones, as in
+// double hashing, sometimes fall on the same few bits, and that makes many times the mistakes. A
+// multiplication scales it to the table, so any size will do, with no division.
 fn position(hash: u64, probe: Size, size: TableSize) -> Size {
   claim result < 8 * size
 
-  point = hash +% u64(probe) *% hash.rotate_left(32)
+  point = splitmix.mix(hash +% (u64(probe) +% 1) *% splitmix.increment)
   Int(point.mul_high(u64(8 * size)))
 }
 

@@ -1,11 +1,12 @@
 // The filter as it's described, with a Bool for each bit and exact arithmetic.
 fn plain_positions(id: PieceId, filter: Filter) -> List<Int> {
-  hash = i128(splitmix.mix(id ^ splitmix.mix(filter.seed)))
-  (word, half) = (i128(1) << 64, i128(1) << 32)
-  step = hash % half * half + hash / half
-  List.filled_by(filter.probes, probe => {
-    Int((hash + i128(probe) * step) % word * i128(8 * filter.bits.size) / word)
-  })
+  var state = splitmix.mix(id ^ splitmix.mix(filter.seed)), positions = List<Int>()
+  for _ in 0..filter.probes {
+    point = i128(splitmix.next(edit state))
+    positions.push(Int(point * i128(8 * filter.bits.size) / (i128(1) << 64)))
+  }
+
+  positions
 }
 
 type SmallSize = Int where 1 <= it <= 40

@@ -13,10 +13,10 @@ test "a seed gives the same report every time" with scenarios {
       Budget: 500 bytes a round.
 
       round            live  bytes sent   discarded     garbage      missed  filters
-      1               1,464         500          64         518         464  2 sent, 1 accepted
-      2               1,572         500           0         538         506  1 sent, 1 misaddressed
-      3               1,666         500         360         201         178  1 sent, 1 accepted
-      4               1,786         500           0         213         200  2 sent, 1 damaged
+      1               1,464         500          77         505         451  2 sent, 1 accepted
+      2               1,572         500           0         526         494  1 sent, 1 misaddressed
+      3               1,666         500         362         187         164  1 sent, 1 accepted
+      4               1,786         500           0         199         186  2 sent, 1 damaged
 
       No live piece was discarded.
 
@@ -30,9 +30,9 @@ test "--by-node adds a row for each node" with scenarios {
   with_tool(() => {
     stdout = run_command("{small_city} --rounds 1 --by-node").stdout
     expect stdout.lines()[4..8] == [
-      "1               1,464         500          64         518         464  2 sent, 1 accepted",
+      "1               1,464         500          77         505         451  2 sent, 1 accepted",
       "  node 0        1,106         372           0         440         400  1 sent",
-      "  node 1          358         128          64          78          64  1 sent, 1 accepted",
+      "  node 1          358         128          77          65          51  1 sent, 1 accepted",
       "",
     ]
   })
