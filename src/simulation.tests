@@ -106,6 +106,11 @@ test "a budget with room for only one filter still cleans every node in the end"
   expect simulation.garbage() == 0
 }
 
+test "uploads alone are no reason to send a filter" {
+  var simulation = Simulation(Scenario { ..quiet, activity: 100, withdrawn: 0 })
+  expect simulation.run_round().map(outcome => outcome.sent_bytes) == [0, 0, 0]
+}
+
 test "on a wholly faulty network, nothing is accepted and nothing is discarded" {
   var simulation = Simulation(Scenario { ..quiet, submissions: 100, faults: 100, clock_error: 6h })
   before = simulation.garbage()
