@@ -43,6 +43,41 @@ test "small budgets are kept to, and used" {
   expect budget - 46 < spent <= budget
 }
 
+type FewNodes = u32 where it < 3
+type FewDrafts = Int where 0 <= it < 3
+type SmallBudget = Int where 0 <= it <= 300
+type Step = trace_one | upload(draft: FewDrafts, home: FewNodes)
+
+test "the budget is divided by the real garbage, whatever is uploaded during marking" (
+  live: List<FewNodes>,
+  garbage: List<FewNodes>,
+  before_the_last_trace: List<Step>,
+  after_it: List<Step>,
+  bytes: SmallBudget,
+) {
+  var catalog = Catalog()
+  for _ in 0..3 { _ = catalog.open_draft() }
+  for home in live { catalog.attach(0, catalog.register([home])) }
+  for home in garbage { _ = catalog.register([home]) }
+
+  var marking = Marking(catalog)
+  for step in before_the_last_trace + List.filled(3, Step.trace_one) + after_it {
+    match step {
+      :trace_one => marking.trace(catalog, 1)
+      :upload(draft, home) => catalog.attach(draft, catalog.register([home]))
+    }
+  }
+
+  marked = marking.by_node(catalog, 3)
+  truth = List.filled_by(3, id => {
+    Census { live: marked[id].size, garbage: garbage.count(home => home == id) }
+  })
+
+  stored: List<Size> = List.filled_by(3, id => catalog.homes.count(home => home == id))
+  expect messages(plan(1, bytes), catalog, marking, stored).map(sent => sent.size)
+    == budget.divide(bytes, truth).map(size => budget.message_size(size))
+}
+
 test "the same pieces get other bits in the next round" {
   first = decoded(sample_messages(plan(1, 1000))[0]).filter
   second = decoded(sample_messages(plan(2, 1000))[0]).filter
