@@ -30,8 +30,10 @@
   draft, and any pieces that have been swept by then are uploaded again.
 - A message takes 45 bytes besides its filter, so a budget under 46 sends nothing.
 - Bytes go where they should remove the most garbage, judged by how many pieces each node says it
-  holds. Those reports don't count against the budget. A node may get no filter in a round, and then
-  discards nothing. A filter stops growing once it's expected to miss under 0.01 pieces.
+  holds, less those that were marked, or uploaded during marking. Old garbage that's reattached
+  during marking may still be counted. The nodes' reports don't count against the budget.
+- A node may get no filter in a round, and then discards nothing. A filter stops growing once it's
+  expected to miss under 0.01 pieces.
 - A mishandled message has a bit flipped, is cut short, goes to the next node, is held until the
   next round begins, or is dropped. It isn't sent again. With one node, the next node is itself.
 - If a bug ever loses a live piece, the run stops after that round, and says how many were lost.

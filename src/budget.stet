@@ -10,7 +10,7 @@ import ./message { overhead }
 // A filter stops growing once it's expected to miss less than this many pieces.
 const negligible_garbage = 0.01
 
-// How many of a node's pieces were marked, and how many weren't.
+// How many pieces a node's filter has to keep, and how many it could remove.
 pub data Census { live: Size, garbage: Size }
 
 // A bid to grow a node's table to `size`. Its worth is the garbage that each byte should remove.

@@ -8,12 +8,13 @@ import ./catalog { Catalog, Submission }
 pub type Marking {
   pub readonly untraced: Size,          // The submissions below this are still to be traced.
   pub readonly marks: List<Bool> = [],  // for each piece id
+  first_upload: Size,                   // The pieces from this id on were uploaded after it began.
 }
 
 pub fn Marking.new(catalog: Catalog) -> Marking {
   claim result.untraced == catalog.submissions.size
 
-  Marking { untraced: catalog.submissions.size }
+  Marking { untraced: catalog.submissions.size, first_upload: catalog.homes.size }
 }
 
 // Traces up to `count` more submissions.
@@ -61,6 +62,16 @@ pub fn Marking.by_node(self, catalog: Catalog, node_count: Size) -> List<List<Pi
   }
 
   pieces
+}
+
+// Counts each node's pieces that were uploaded after marking began, and that it missed.
+pub fn Marking.missed_uploads(self, catalog: Catalog, node_count: Size) -> List<Size> {
+  var counts: List<Size> = List.filled(node_count, 0)
+  for piece in @first_upload..catalog.homes.size {
+    if @marks.get(piece) != true { counts[catalog.homes[piece]] += 1 }
+  }
+
+  counts
 }
 
 pub spec fn is_all_marked(marks: [Bool], submission: Submission) -> Bool {

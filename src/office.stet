@@ -34,8 +34,11 @@ pub fn messages(plan: Plan, catalog: Catalog, marking: Marking, stored: [Size]) 
   }
 
   live = marking.by_node(catalog, stored.size)
+
+  // The uploads that marking missed aren't garbage, and no filter could remove them.
+  spared = marking.missed_uploads(catalog, stored.size)
   census = List.filled_by(stored.size, node => {
-    Census { live: live[node].size, garbage: stored[node] - live[node].size }
+    Census { live: live[node].size, garbage: stored[node] - live[node].size - spared[node] }
   })
 
   sizes = budget.divide(plan.budget, census)
