@@ -38,6 +38,13 @@ test "--by-node adds a row for each node" with scenarios {
   })
 }
 
+test "with --faults 100, even a lone node gets no filter properly" with scenarios {
+  with_tool(() => {
+    result = run_command("--nodes 1 --faults 100 --submissions 50 --activity 0 --rounds 30")
+    expect result.stdout.contains("1 sent") and not result.stdout.contains("accepted")
+  })
+}
+
 test "a budget may have a unit" with scenarios {
   with_tool(() => {
     (written, meant) = each(("1", "1 byte"), ("64K", "64,000 bytes"), ("2Mi", "2,097,152 bytes"))
