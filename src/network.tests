@@ -30,3 +30,13 @@ test "about the stated share of messages is mishandled" {
   sound = network.carry(sent).count(delivery => delivery.bytes == sent[delivery.to])
   expect low <= sent.size - sound <= high
 }
+
+type FewNodes = Int where 1 <= it <= 4
+
+test "no fault leaves a message sound, however many nodes there are" (nodes: FewNodes, seed: u64) {
+  var network = Network(random.new(seed), 100)
+  sent: List<List<u8>> = List.filled_by(nodes, node => copy u32(node).le_bytes())
+  for _ in 0..20 {
+    for delivery in network.carry(sent) { expect delivery.bytes != sent[delivery.to] }
+  }
+}
