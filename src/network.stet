@@ -43,6 +43,7 @@ pub fn Network.carry(edit self, take messages: List<List<u8>>) -> List<Delivery>
         // What's left can't be read, since its header gives another size.
         proof message.changed_size_is_refused(delivery.bytes, good)
       }
+      some(:wrong_node) if node_count == 1 => continue  // There's no other node to receive it.
       some(:wrong_node) => delivery.to = u32((node + 1) % node_count)
       some(:delayed) => {
         @delayed.push(delivery)
