@@ -38,6 +38,17 @@ test "--by-node adds a row for each node" with scenarios {
   })
 }
 
+test "node 100's row lines up with node 99's" with scenarios {
+  with_tool(() => {
+    lines =
+      run_command("--nodes 101 --submissions 0 --activity 0 --rounds 1 --by-node").stdout.lines()
+    expect lines[104..106] == [
+      "  node 99            0           0           0           0           0  0 sent",
+      "  node 100           0           0           0           0           0  0 sent",
+    ]
+  })
+}
+
 test "with --faults 100, even a lone node gets no filter properly" with scenarios {
   with_tool(() => {
     result = run_command("--nodes 1 --faults 100 --submissions 50 --activity 0 --rounds 30")
