@@ -49,6 +49,17 @@ test "node 100's row lines up with node 99's" with scenarios {
   })
 }
 
+test "every number ends under its heading, however many nodes there are" with scenarios {
+  with_tool(() => {
+    nodes = each(1, 10, 11, 100, 101, 1000, 1001)
+    lines = run_command("--nodes {nodes} --submissions 500 --rounds 1 --by-node").stdout.lines()
+    for heading in ["live", "bytes sent", "discarded", "garbage", "missed"] {
+      end = (lines[3].find_bytes(heading) else panic("it's a heading")) + heading.size
+      for row in lines[4..5 + nodes] { expect row[end - 1].is_digit() and row[end] == ' ' }
+    }
+  })
+}
+
 test "with --faults 100, even a lone node gets no filter properly" with scenarios {
   with_tool(() => {
     result = run_command("--nodes 1 --faults 100 --submissions 50 --activity 0 --rounds 30")
