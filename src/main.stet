@@ -26,7 +26,7 @@ fn run(edit simulation: Simulation, chosen: Options) -> u8 {
     lost += outcomes.sum(outcome => outcome.lost)
     Console.print(report.round_row(round, outcomes))
     if chosen.by_node {
-      for node, outcome in outcomes { Console.print(report.node_row(node, outcome)) }
+      for node in 0..outcomes.size { Console.print(report.node_row(node, outcomes)) }
     }
 
     // The office can't plan another round, since it takes it that a node has all its live pieces.

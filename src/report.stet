@@ -1,26 +1,32 @@
-// Words the results. The columns have fixed widths, so that each round can be printed as it ends.
+// Words the results. The columns' widths depend only on the number of nodes, so that each round can
+// be printed as it ends.
 import ./city { Holdings }
 import ./message { Round }
 import ./node { Verdict }
 import ./simulation { Outcome }
 
-const label_width = 9
+const min_label_width = 9
 const number_width = 11
 
 pub fn opening(holdings: [Holdings], budget: Size) -> Text {
   garbage = holdings.sum(held => held.garbage())
   pieces = garbage + holdings.sum(held => held.live)
+  label = padded_label("round", holdings.size)
   """
     Start: {counted(pieces, "piece")} on {counted(holdings.size, "node")}, {garbage.with_commas()} of them garbage.
     Budget: {counted(budget, "byte")} a round.
 
-    {row("round", ["live", "bytes sent", "discarded", "garbage", "missed"], "filters")}
+    {row(label, ["live", "bytes sent", "discarded", "garbage", "missed"], "filters")}
     """
 }
 
-pub fn round_row(round: Round, outcomes: [Outcome]) -> Text { summed_row("{round}", outcomes) }
+pub fn round_row(round: Round, outcomes: [Outcome]) -> Text {
+  summed_row(padded_label("{round}", outcomes.size), outcomes)
+}
 
-pub fn node_row(node: Size, outcome: Outcome) -> Text { summed_row("  node {node}", [outcome]) }
+pub fn node_row(node: Size, outcomes: [Outcome]) -> Text {
+  summed_row(padded_label(node_label(node), outcomes.size), [outcomes[node]])
+}
 
 pub fn closing(lost: Size) -> Text {
   if lost == 0 {
@@ -54,8 +60,14 @@ fn filters(outcomes: [Outcome]) -> Text {
   parts.join(", ")
 }
 
+fn node_label(node: Int) -> Text { "  node {node}" }
+
+fn padded_label(label: Str, node_count: Size) -> Text {
+  label.pad_end(max(min_label_width, node_label(node_count - 1).size))
+}
+
 fn row(label: Str, cells: [Text], note: Str) -> Text {
-  "{label.pad_end(label_width)} {cells.map(cell => cell.pad_start(number_width)).join(" ")}  {note}"
+  "{label} {cells.map(cell => cell.pad_start(number_width)).join(" ")}  {note}"
 }
 
 fn counted(count: Int, noun: Str) -> Text {
