@@ -59,9 +59,13 @@ pub type Simulation {
 }
   claim @city.clock_error == @scenario.clock_error and @city.node_count() == @scenario.nodes
 
+  // Every round has the same budget and clock error, and counts its hashing from the same seed.
+  claim every method { @scenario == old @scenario }
+
 // Each part draws its own random numbers, so a seed gives the same city under any budget or faults.
 pub fn Simulation.new(scenario: Scenario) -> Simulation {
   claim result.is_between_rounds()
+  claim result.scenario == scenario
 
   var city = City(scenario.nodes, scenario.clock_error)
   var residents = Residents(random.stream(scenario.seed, 0), scenario.withdrawn)
