@@ -8,6 +8,13 @@
   with their headers and checksums. What a round doesn't spend isn't carried over.
 - **When is a filter outdated?** From when the next round's marking begins, whether or not the node
   has heard of that round. A node can't trust its clock, so it gives up early by the clock error.
+- **Should a small budget still clean a large node?** A filter covers a whole node, and with much
+  less than a bit for each live piece it keeps nearly everything. So with `--budget 1000`, the six
+  largest nodes discard nothing in 100 rounds. The alternative is a filter that covers a different
+  share of a node's pieces in each round, which needs another field in the message.
+- **Can a resident always upload a swept attachment again?** The simulation takes it that they can,
+  and rule 1 depends on that. If they may no longer have the file, reattaching it would have to be
+  refused once any of its pieces is gone.
 
 ## Rules that must always hold
 1. No piece of a published submission or an open draft is discarded, however small the filter.

@@ -57,7 +57,7 @@ src/city.stet and on `Simulation.run_round` in src/simulation.stet.
 They rest on these, which are proved too:
 
 - Attaching a piece stores it anew, at the time that its node's clock shows, and no clock is ever
-  further out than the stated error.
+  further out than the stated error. If the piece has been swept, the resident uploads it again.
 - When marking ends, every live piece is either marked or recent. A node's filter keeps all of its
   marked pieces, and its list spares the recent ones, even on the slowest clock.
 - Only an open draft ever changes, and no submission loses an attachment.
@@ -76,7 +76,9 @@ out a panic, and nowhere do they rule out running out of memory.
 
 - That anything is collected at all, since a node that never discarded would keep every rule above.
   Tests show that a node discards the garbage that its filter doesn't keep, that filters make as few
-  mistakes as theory says, that a new seed makes different ones, and that the budget is divided well.
+  mistakes as theory says, and that a new seed makes different ones.
+- That the budget is divided well. It isn't always the best split, and it can leave a large node
+  with no filter for many rounds (see NOTES.md).
 - That the simulation is as hard as it says: clocks disagree up to the stated error, residents are
   active while the nodes sweep, and the network mishandles its share of the messages.
 - That the options reach the simulation, and that the report adds up and prints its numbers
