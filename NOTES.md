@@ -1,32 +1,27 @@
 # Notes
 
 ## Open questions
-- **Are an open draft's attachments live?** SPEC.md says that published submissions are traced, and
-  that withdrawn drafts leave garbage. It doesn't mention a draft that's still being written. Its
-  attachments are traced too, or it could be published with pieces missing.
-- **Is the budget for one round or the whole run?** It's for each round, and counts whole messages,
-  with their headers and checksums. What a round doesn't spend isn't carried over.
-- **When is a filter outdated?** From when the next round's marking begins, whether or not the node
-  has heard of that round. A node can't trust its clock, so it gives up early by the clock error.
-- **Should a small budget still clean a large node?** A filter covers a whole node, and with much
-  less than a bit for each live piece it keeps nearly everything. So with `--budget 1000`, the six
-  largest nodes discard nothing in 100 rounds. The alternative is a filter that covers a different
-  share of a node's pieces in each round, which needs another field in the message.
-- **Can a resident always upload a swept attachment again?** The simulation takes it that they can,
-  and rule 1 depends on that. If they may no longer have the file, reattaching it would have to be
-  refused once any of its pieces is gone.
+None.
 
 ## Rules that must always hold
-1. No piece of a published submission or an open draft is discarded, however small the filter.
+1. No piece of a published submission or an open draft is discarded, however small the filter, and
+   whatever part of its node it covers.
 2. A piece that was uploaded or reattached after marking began is spared in that round, as long as
    the node's clock is within the stated error.
-3. A damaged filter deletes nothing, and nor does one that was meant for another node.
+3. A damaged filter deletes nothing, even if the damage is to where it says what it covers. Nor does
+   one that was meant for another node.
 4. An outdated filter deletes nothing.
 5. A round's messages together never exceed the byte budget.
 6. The hashing changes each round, so garbage that one filter kept by mistake can be caught later.
 7. The report gives the garbage that's really on the nodes.
+8. A filter deletes nothing outside the part that it covers.
 
 ## Other rules
+- An open draft's attachments are live.
+- The budget is for each round, and counts whole messages. What a round doesn't spend isn't carried
+  over. The nodes' piece counts travel outside it.
+- A filter is outdated once the next round's marking begins, whether or not the node has heard of
+  that round. A node can't trust its clock, so it gives up early by the clock error.
 - The clock error is the most that a node's clock differs from the office's, in either direction.
   Clocks jump about within it during a round.
 - Marking takes the first quarter of `--interval`, and sweeping the second. A clock error of more
@@ -34,11 +29,19 @@
 - Garbage that was uploaded or reattached within twice the clock error before marking began may be
   spared until the next round.
 - Only a draft can be withdrawn, and that's final. Its attachments can still be attached to another
-  draft, and any pieces that have been swept by then are uploaded again.
-- A message takes 45 bytes besides its filter, so a budget under 46 sends nothing.
+  draft, and the resident can always upload again any pieces that have been swept by then.
+- A filter is partial exactly when its table has fewer bits than its node has marked pieces. Any
+  other filter covers the whole node.
+- A partial filter covers the share of its node that leaves about one bit for each marked piece.
+- The part is drawn afresh by each round's hashing. So a piece has the same chance of a turn in
+  every filter of a given share, whichever came before or were lost, but no set round for it.
+- A message says what it covers. Whole or partial, it takes 49 bytes besides its table, so a budget
+  under 50 sends nothing. Its checksum needn't stop a forgery.
+- The report counts a partial filter when it's sent, whatever becomes of it.
 - Bytes go where they should remove the most garbage, judged by how many pieces each node says it
   holds, less those that were marked, or uploaded during marking. Old garbage that's reattached
-  during marking may still be counted. The nodes' reports don't count against the budget.
+  during marking may still be counted. A partial filter is judged by what it should remove from its
+  part.
 - A node may get no filter in a round, and then discards nothing. A filter stops growing once it's
   expected to miss under 0.01 pieces.
 - A mishandled message has a bit flipped, is cut short, goes to the next node, is held until the
