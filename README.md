@@ -16,11 +16,11 @@ Build it with `stet build -o tmp/bloomsweep`. With no new submissions, the garba
 
     round            live  bytes sent   discarded     garbage      missed  filters
     1             488,629     200,000      87,585      54,811      54,811  8 sent, 6 accepted, 1 misaddressed
-    2             488,629     200,000      26,983      27,828      27,828  8 sent, 7 accepted, 1 damaged
-    3             488,629     200,000      25,076       2,752       2,752  8 sent, 8 accepted
-    4             488,629     200,000       2,043         709         709  8 sent, 7 accepted, 1 misaddressed
-    5             488,629     200,000         573         136         136  8 sent, 8 accepted
-    6             488,629     200,000          94          42          42  8 sent, 7 accepted, 1 damaged
+    2             488,629     200,000      27,016      27,795      27,795  8 sent, 7 accepted, 1 damaged
+    3             488,629     200,000      25,017       2,778       2,778  8 sent, 8 accepted
+    4             488,629     200,000       2,079         699         699  8 sent, 7 accepted, 1 misaddressed
+    5             488,629     200,000         574         125         125  8 sent, 8 accepted
+    6             488,629     200,000          83          42          42  8 sent, 7 accepted, 1 damaged
 
     No live piece was discarded.
 

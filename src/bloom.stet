@@ -4,6 +4,9 @@
 // Each id has a few bits, which are chosen by its hash. Bit n of the table is bit n % 8 of byte
 // n / 8. The bits are spread over the whole table and not one cache line, because bytes are what's
 // scarce here, and that makes fewer mistakes for a given size.
+//
+// A filter may cover only a part of the ids, and then keeps all the others. The hash chooses the
+// part too, so each seed gives a new one, with no cycle for a node's filters to fall in step with.
 import splitmix
 
 must not panic
@@ -20,7 +23,11 @@ pub type Table = List<u8> where 1 <= it.size <= max_table_bytes
 const max_probes = 32
 pub type Probes = Int where 1 <= it <= max_probes
 
-pub data Filter { seed: u64, probes: Probes, bits: Table }
+// A filter covers an id if the top 32 bits of its hash are at most this.
+pub type Coverage = u32
+pub const full_coverage: Coverage = 0xffff_ffff
+
+pub data Filter { seed: u64, probes: Probes, coverage: Coverage, bits: Table }
 
 // Returns a filter of `size` bytes that keeps all of `ids`. The seed chooses the hashing.
 pub fn build(ids: [PieceId], size: TableSize, seed: u64) -> Filter {
@@ -34,11 +41,14 @@ pub fn build(ids: [PieceId], size: TableSize, seed: u64) -> Filter {
     for probe in 0..probes { set_bit(edit bits, position(hash, probe, size)) }
   }
 
-  Filter { seed, probes, bits }
+  Filter { seed, probes, coverage: full_coverage, bits }
 }
+
+pub fn Filter.covers(self, id: PieceId) -> Bool { is_covered(hash_of(id, @seed), @coverage) }
 
 pub fn Filter.keeps(self, id: PieceId) -> Bool {
   hash = hash_of(id, @seed)
+  if not is_covered(hash, @coverage) { return true }
   for probe in 0..@probes {
     if not is_set(@bits, position(hash, probe, @bits.size)) { return false }
   }
@@ -62,6 +72,8 @@ fn best_probes(count: Size, size: TableSize) -> Probes {
 
 // The seed is mixed first, so that nearby seeds don't merely swap the hashes of nearby ids.
 fn hash_of(id: PieceId, seed: u64) -> u64 { splitmix.mix(id ^ splitmix.mix(seed)) }
+
+fn is_covered(hash: u64, coverage: Coverage) -> Bool { hash >> 32 <= coverage }
 
 // Returns one of a hash's bit positions. Each is mixed afresh, because evenly spaced ones, as in
 // double hashing, sometimes fall on the same few bits, and that makes many times the mistakes. A

@@ -7,12 +7,12 @@ test "the budget is never exceeded" (budget: Size, nodes: List<Census>) {
 }
 
 test "a message needs room for its header, its checksum and one byte" {
-  expect divide(each(0, 1, 45), [census(100, 100)]) == [none]
-  expect divide(46, [census(100, 100)]) == [1]
+  expect divide(each(0, 1, 49), [census(100, 100)]) == [none]
+  expect divide(50, [census(100, 100)]) == [1]
 }
 
 test "equal nodes get equal shares" {
-  expect divide(2090, [census(3200, 500), census(3200, 500)]) == [1000, 1000]
+  expect divide(2098, [census(3200, 500), census(3200, 500)]) == [1000, 1000]
 }
 
 test "a node with no garbage gets nothing, and one with nothing live needs one byte" {
@@ -21,17 +21,17 @@ test "a node with no garbage gets nothing, and one with nothing live needs one b
 
 test "a node with more garbage gets more" {
   [some(cleaner), some(dirtier)] =
-    divide(2090, [census(1600, 500), census(1600, 5000)]) else panic("both have room")
+    divide(2098, [census(1600, 500), census(1600, 5000)]) else panic("both have room")
   expect cleaner + dirtier == 2000 and dirtier > cleaner + 800
 }
 
 test "a tight budget buys one useful filter, for the dirtiest node" {
-  expect divide(1045, [census(8000, 900), census(8000, 1000), census(8000, 800)])
+  expect divide(1049, [census(8000, 900), census(8000, 1000), census(8000, 800)])
     == [none, 1000, none]
 }
 
 test "a node that's too large to help doesn't starve a small one" {
-  expect divide(200, [census(1_000_000, 9_000_000), census(800, 100)]) == [none, 155]
+  expect divide(204, [census(1_000_000, 9_000_000), census(800, 100)]) == [none, 155]
 }
 
 test "a huge budget isn't spent for nothing" {

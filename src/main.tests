@@ -13,10 +13,10 @@ test "a seed gives the same report every time" with scenarios {
       Budget: 500 bytes a round.
 
       round            live  bytes sent   discarded     garbage      missed  filters
-      1               1,464         500          77         505         451  2 sent, 1 accepted
-      2               1,572         500           0         526         494  1 sent, 1 misaddressed
-      3               1,666         500         362         187         164  1 sent, 1 accepted
-      4               1,786         500           0         199         186  2 sent, 1 damaged
+      1               1,464         500          67         515         461  2 sent, 1 accepted
+      2               1,572         500           0         536         504  1 sent, 1 misaddressed
+      3               1,666         500         343         216         193  1 sent, 1 accepted
+      4               1,786         500           0         227         214  2 sent, 1 damaged
 
       No live piece was discarded.
 
@@ -30,9 +30,9 @@ test "--by-node adds a row for each node" with scenarios {
   with_tool(() => {
     stdout = run_command("{small_city} --rounds 1 --by-node").stdout
     expect stdout.lines()[4..8] == [
-      "1               1,464         500          77         505         451  2 sent, 1 accepted",
-      "  node 0        1,106         372           0         440         400  1 sent",
-      "  node 1          358         128          77          65          51  1 sent, 1 accepted",
+      "1               1,464         500          67         515         461  2 sent, 1 accepted",
+      "  node 0        1,106         375           0         440         400  1 sent",
+      "  node 1          358         125          67          75          61  1 sent, 1 accepted",
       "",
     ]
   })
@@ -64,6 +64,112 @@ test "with --faults 100, even a lone node gets no filter properly" with scenario
   with_tool(() => {
     result = run_command("--nodes 1 --faults 100 --submissions 50 --activity 0 --rounds 30")
     expect result.stdout.contains("1 sent") and not result.stdout.contains("accepted")
+  })
+}
+
+test "a budget under 50 sends nothing" with scenarios {
+  with_tool(() => {
+    arguments = "--nodes 1 --submissions 52 --activity 0 --rounds 2 --budget 49 --faults 0"
+    stdout = """
+      Start: 316 pieces on 1 node, 76 of them garbage.
+      Budget: 49 bytes a round.
+
+      round            live  bytes sent   discarded     garbage      missed  filters
+      1                 240           0           0          76          76  0 sent
+      2                 240           0           0          76          76  0 sent
+
+      No live piece was discarded.
+
+      """
+    expect run_command(arguments) == CommandResult { stdout }
+  })
+}
+
+test "a table with exactly a bit for each marked piece covers the whole node" with scenarios {
+  with_tool(() => {
+    arguments = "--nodes 1 --submissions 52 --activity 0 --rounds 3 --budget 79 --faults 0"
+    stdout = """
+      Start: 316 pieces on 1 node, 76 of them garbage.
+      Budget: 79 bytes a round.
+
+      round            live  bytes sent   discarded     garbage      missed  filters
+      1                 240          79          23          53          53  1 sent, 1 accepted
+      2                 240          79          26          27          27  1 sent, 1 accepted
+      3                 240          79          10          17          17  1 sent, 1 accepted
+
+      No live piece was discarded.
+
+      """
+    expect run_command(arguments) == CommandResult { stdout }
+  })
+}
+
+test "a small budget isn't spent where there's no garbage" with scenarios {
+  with_tool(() => {
+    arguments = "--submissions 2000 --withdrawn 0 --rounds 2 --budget 60"
+    stdout = """
+      Start: 12,585 pieces on 8 nodes, 0 of them garbage.
+      Budget: 60 bytes a round.
+
+      round            live  bytes sent   discarded     garbage      missed  filters
+      1              18,717           0           0           0           0  0 sent
+      2              25,190           0           0           0           0  0 sent
+
+      No live piece was discarded.
+
+      """
+    expect run_command(arguments) == CommandResult { stdout }
+  })
+}
+
+test "whole filters share a budget among busy nodes" with scenarios {
+  with_tool(() => {
+    arguments = "--nodes 3 --submissions 2000 --activity 100 --rounds 3 "
+      + "--budget 6000 --faults 0 --by-node"
+    stdout = """
+      Start: 12,585 pieces on 3 nodes, 2,854 of them garbage.
+      Budget: 6,000 bytes a round.
+
+      round            live  bytes sent   discarded     garbage      missed  filters
+      1              10,170       6,000       2,564         464         276  3 sent, 3 accepted
+        node 0        5,637       3,320       1,443         247         146  1 sent, 1 accepted
+        node 1        3,386       1,968         836         165         105  1 sent, 1 accepted
+        node 2        1,147         712         285          52          25  1 sent, 1 accepted
+      2              10,654       6,000         412         174          52  3 sent, 3 accepted
+        node 0        5,906       3,232         215         102          32  1 sent, 1 accepted
+        node 1        3,549       2,063         152          52          13  1 sent, 1 accepted
+        node 2        1,199         705          45          20           7  1 sent, 1 accepted
+      3              11,118       6,000         157         165          15  3 sent, 3 accepted
+        node 0        6,188       3,371          92          91           8  1 sent, 1 accepted
+        node 1        3,687       1,936          47          54           5  1 sent, 1 accepted
+        node 2        1,243         693          18          20           2  1 sent, 1 accepted
+
+      No live piece was discarded.
+
+      """
+    expect run_command(arguments) == CommandResult { stdout }
+  })
+}
+
+test "the default city dwindles as README.md shows" with scenarios {
+  with_tool(() => {
+    arguments = "--activity 0 --rounds 6 --faults 10"
+    stdout = """
+      Start: 631,025 pieces on 8 nodes, 142,396 of them garbage.
+      Budget: 200,000 bytes a round.
+
+      round            live  bytes sent   discarded     garbage      missed  filters
+      1             488,629     200,000      87,585      54,811      54,811  8 sent, 6 accepted, 1 misaddressed
+      2             488,629     200,000      27,016      27,795      27,795  8 sent, 7 accepted, 1 damaged
+      3             488,629     200,000      25,017       2,778       2,778  8 sent, 8 accepted
+      4             488,629     200,000       2,079         699         699  8 sent, 7 accepted, 1 misaddressed
+      5             488,629     200,000         574         125         125  8 sent, 8 accepted
+      6             488,629     200,000          83          42          42  8 sent, 7 accepted, 1 damaged
+
+      No live piece was discarded.
+
+      """
+    expect run_command(arguments) == CommandResult { stdout }
   })
 }
 

@@ -8,8 +8,9 @@
 //       20     8  expires, likewise
 //       28     8  the filter's seed
 //       36     1  the filter's probes
-//       37     n  the filter's table
-//   37 + n     8  the CRC-64 of everything above
+//       37     4  the filter's coverage, which is ffffffff if it covers the whole node
+//       41     n  the filter's table
+//   41 + n     8  the CRC-64 of everything above
 //
 // One flipped bit in a table could discard live pieces, so nothing is trusted without the checksum.
 import crc
@@ -17,7 +18,7 @@ import ./bloom { Filter }
 
 must not panic
 
-const header_size = 37
+const header_size = 41
 const checksum_size = 8
 
 // The bytes that a message has besides its table.
@@ -47,6 +48,7 @@ pub fn encode(list: KeepList) -> List<u8> {
   bytes.put_le_i64(list.terms.expires.micros())
   bytes.put_le64(list.filter.seed)
   bytes.push(u8(list.filter.probes))
+  bytes.put_le32(list.filter.coverage)
   bytes.extend(list.filter.bits)
   bytes.put_le64(crc.crc64(0, bytes))
   bytes
@@ -66,6 +68,7 @@ pub fn decode(bytes: [u8]) -> KeepList? {
   filter = Filter {
     seed: bytes.load_le64(28),
     probes: try bloom.Probes.of(bytes[36]),
+    coverage: bytes.load_le32(37),
     bits: copy bytes[header_size..bytes.size - checksum_size],
   }
 

@@ -4,7 +4,7 @@ fn sample() -> KeepList {
   KeepList {
     node: 2,
     terms: Terms { round: 3, spare_from: Moment.epoch() - 1us, expires: Moment.epoch() + 258us },
-    filter: Filter { seed: 0xabcd, probes: 4, bits: [0xf0, 0x0f] },
+    filter: Filter { seed: 0xabcd, probes: 4, coverage: 0x1234_5678, bits: [0xf0, 0x0f] },
   }
 }
 
@@ -17,12 +17,13 @@ test "the format, worked by hand" {
     "0201000000000000",
     "cdab000000000000",
     "04",
+    "78563412",
     "f00f",
   ]
 
   bytes = encode(sample())
-  expect codec.hex(bytes[..39]) == fields.join("")
-  expect bytes[39..] == crc.crc64(0, bytes[..39]).le_bytes()
+  expect codec.hex(bytes[..43]) == fields.join("")
+  expect bytes[43..] == crc.crc64(0, bytes[..43]).le_bytes()
 }
 
 test "decoding undoes encoding" (list: KeepList) { expect decode(encode(list)) == list }
@@ -53,6 +54,6 @@ test "an impossible field is refused, even with a good checksum" {
   (at, value) = each((19, 0x7f), (27, 0x7f), (36, 0), (36, 33))
   var bytes = encode(sample())
   bytes[at] = u8(value)
-  bytes.store_le64(39, crc.crc64(0, bytes[..39]))
+  bytes.store_le64(43, crc.crc64(0, bytes[..43]))
   expect decode(bytes) is none
 }

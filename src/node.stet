@@ -108,5 +108,6 @@ pub spec fn may_discard(
   keep_list is some(list)
     and clock < list.terms.expires
     and stored < list.terms.spare_from
+    and list.filter.covers(piece)
     and not list.filter.keeps(piece)
 }

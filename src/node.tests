@@ -24,6 +24,38 @@ test "a sweep discards the old pieces that aren't listed" {
   expect node.held() == [2, 4]
 }
 
+// The table is blank, so it would discard any piece that it was asked about.
+fn blank_list(coverage: bloom.Coverage) -> KeepList {
+  list = list_of([])
+  KeepList { ..list, filter: bloom.Filter { ..list.filter, coverage } }
+}
+
+test "a sweep discards the garbage in its filter's part, and none outside it" (
+  held: List<PieceId>,
+  coverage: bloom.Coverage,
+) {
+  var node = node_with(held)
+  list = blank_list(coverage)
+  outside = node.held().filter(piece => not list.filter.covers(piece))
+  expect node.receive(message.encode(list), at(150)) == :accepted
+  _ = node.sweep(held.size, at(150))
+  expect node.held() == outside
+}
+
+test "a partial list with any bit flipped deletes nothing, even if that would widen its part" {
+  good = message.encode(blank_list(0x3fff_ffff))
+  var node = node_with(List.filled_by(100, piece => u64(piece)))
+  for bit in 0..8 * good.size {
+    var damaged = copy good
+    damaged[bit / 8] ^= u8(1) << (bit % 8)
+    expect node.receive(damaged, at(150)) == :damaged
+    expect node.sweep(100, at(150)).is_empty()
+  }
+
+  expect node.receive(good, at(150)) == :accepted
+  expect 10 < node.sweep(100, at(150)).size < 40
+}
+
 test "a piece is spared from exactly the list's time" {
   var node = Node(7)
   node.store(1, at(100) - 1us)
@@ -43,8 +75,9 @@ test "a piece that's reattached during a sweep is spared, or else uploaded again
 }
 
 test "a list that's refused deletes nothing" {
-  good = message.encode(list_of([]))
-  for_another = message.encode(KeepList { ..list_of([]), node: 8 })
+  list = blank_list(each(bloom.full_coverage, bloom.full_coverage - 1))
+  good = message.encode(list)
+  for_another = message.encode(KeepList { ..list, node: 8 })
   var node = node_with([1, 2])
   expect node.receive(good[1..], at(150)) == :damaged
   expect node.receive(for_another, at(150)) == :misaddressed

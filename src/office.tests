@@ -40,7 +40,7 @@ test "each node gets a list of its own live pieces, with times that allow for it
 test "small budgets are kept to, and used" {
   budget = each(0..200)
   spent = sample_messages(plan(1, budget)).sum(bytes => bytes.size)
-  expect budget - 46 < spent <= budget
+  expect budget - 50 < spent <= budget
 }
 
 type FewNodes = u32 where it < 3

@@ -98,7 +98,7 @@ test "with bytes to spare, small nodes' filters miss under 0.01 pieces each" {
 }
 
 test "a budget with room for only one filter still cleans every node in the end" {
-  var simulation = Simulation(Scenario { ..quiet, submissions: 100, budget: 85 })
+  var simulation = Simulation(Scenario { ..quiet, submissions: 100, budget: 89 })
   for _ in 0..60 {
     expect simulation.run_round().count(outcome => outcome.sent_bytes > 0) <= 1
   }

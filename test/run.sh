@@ -33,7 +33,7 @@ sweep 500000 6 --activity 50000 --withdrawn 60 --faults 50 --clock-error 6h
 sweep 100000 3 --nodes 50000
 
 # The smallest filter, no filter, and the largest budget.
-sweep 46 3 --nodes 1
+sweep 50 3 --nodes 1
 sweep 0 3
 sweep 72057594037927936 2
 
