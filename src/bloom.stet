@@ -29,20 +29,25 @@ pub const full_coverage: Coverage = 0xffff_ffff
 
 pub data Filter { seed: u64, probes: Probes, coverage: Coverage, bits: Table }
 
-// Returns a filter of `size` bytes that keeps all of `ids`. The seed chooses the hashing.
+// Returns a filter of `size` bytes that keeps all of `ids`. The seed chooses the hashing, and so
+// the part, if the table is too small to cover every id.
 pub fn build(ids: [PieceId], size: TableSize, seed: u64) -> Filter {
   claim every id in ids { result.keeps(id) }
   claim result.bits.size == size and result.seed == seed
 
   probes = best_probes(ids.size, size)
+  coverage = best_coverage(ids.size, size)
   var bits = List.filled(size, u8(0))
   for id in ids {
     hash = hash_of(id, seed)
+    if not is_covered(hash, coverage) { continue }
     for probe in 0..probes { set_bit(edit bits, position(hash, probe, size)) }
   }
 
-  Filter { seed, probes, coverage: full_coverage, bits }
+  Filter { seed, probes, coverage, bits }
 }
+
+pub fn Filter.is_partial(self) -> Bool { @coverage != full_coverage }
 
 pub fn Filter.covers(self, id: PieceId) -> Bool { is_covered(hash_of(id, @seed), @coverage) }
 
@@ -57,11 +62,20 @@ pub fn Filter.keeps(self, id: PieceId) -> Bool {
 }
 
 // Estimates the share of other ids that a filter of `size` bytes keeps, if it's built from `count`.
-// This is the textbook's formula, which runs low for a table of only a few bytes.
+// It keeps all those outside its part. Inside, this is the textbook's formula, which runs low for a
+// table of only a few bytes.
 pub fn false_keep_rate(count: Size, size: TableSize) -> F64 {
   probes = best_probes(count, size)
-  share_set = 1.0 - (-F64(probes) * F64(count) / F64(8 * size)).exp()
-  share_set.powi(probes)
+  share_covered = (F64(best_coverage(count, size)) + 1.0) / (F64(full_coverage) + 1.0)
+  share_set = 1.0 - (-F64(probes) * F64(count) * share_covered / F64(8 * size)).exp()
+  (1.0 - share_covered) + share_covered * share_set.powi(probes)
+}
+
+// A table discards the most when each id in it has one bit, and one probe. So if it has fewer bits
+// than there are ids, it covers only as many as it has bits.
+fn best_coverage(count: Size, size: TableSize) -> Coverage {
+  if count <= 8 * size { return full_coverage }
+  u32(i128(full_coverage) * i128(8 * size) / i128(count))
 }
 
 // Mistakes are rarest with ln 2 probes, or about 0.693, for each bit that a piece has to itself.

@@ -9,17 +9,35 @@ fn plain_positions(id: PieceId, filter: Filter) -> List<Int> {
   positions
 }
 
-type SmallSize = Int where 1 <= it <= 40
+// The part is the lowest hashes, in proportion to how many of the ids could have a bit each.
+fn is_in_plain_part(id: PieceId, seed: u64, count: Size, size: Size) -> Bool {
+  rank = Int(splitmix.mix(id ^ splitmix.mix(seed)) / (u64(1) << 32))
+  8 * size >= count or rank * count <= 0xffff_ffff * 8 * size
+}
 
-test "matches a plain version" (ids: List<PieceId>, other: PieceId, size: SmallSize, seed: u64) {
+type SmallSize = Int where 1 <= it <= 40
+type ManyIds = Int where 0 <= it <= 700
+
+test "matches a plain version" (
+  any_ids: List<PieceId>,
+  more: ManyIds,
+  other: PieceId,
+  size: SmallSize,
+  seed: u64,
+) {
+  ids = any_ids + ids_between(0, each(0, more))
   filter = build(ids, size, seed)
   var expected = List.filled(8 * size, false)
   for id in ids {
+    if not is_in_plain_part(id, seed, ids.size, size) { continue }
     for at in plain_positions(id, filter) { expected[at] = true }
   }
 
   expect List.filled_by(8 * size, at => (filter.bits[at / 8] >> (at % 8)) & 1 == 1) == expected
-  expect filter.keeps(other) == plain_positions(other, filter).all(at => expected[at])
+  is_inside = is_in_plain_part(other, seed, ids.size, size)
+  expect filter.covers(other) == is_inside
+  expect filter.keeps(other)
+    == (not is_inside or plain_positions(other, filter).all(at => expected[at]))
 }
 
 fn ids_between(first: Size, end: Size) -> List<PieceId> {
@@ -41,6 +59,40 @@ test "mistakes are about as common as the estimate says" {
   filter = build(ids_between(0, 2000), size, 1)
   measured = F64(ids_between(2000, 22_000).count(id => filter.keeps(id))) / 20_000.0
   expect (measured / false_keep_rate(2000, size) - 1.0).abs() < 0.15
+}
+
+test "a filter is partial exactly when it has fewer bits than ids" (size: SmallSize, seed: u64) {
+  expect not build(ids_between(0, 8 * size), size, seed).is_partial()
+  expect build(ids_between(0, 8 * size + 1), size, seed).is_partial()
+}
+
+test "a partial filter discards about as much as the estimate says, even with one byte" {
+  size = each(1, 10, 60, 124)
+  var discarded = 0
+  for seed in 0..400 {
+    filter = build(ids_between(0, 1000), size, u64(seed))
+    discarded += ids_between(1000, 6000).count(id => not filter.keeps(id))
+  }
+
+  expected = 400.0 * 5000.0 * (1.0 - false_keep_rate(1000, size))
+  expect (F64(discarded) / expected - 1.0).abs() < 0.1
+}
+
+test "a partial filter discards 1 in e of the ids in its part, which is the most that it can" {
+  expect (1.0 - false_keep_rate(80_000, 1000)).to_fixed(4) == "0.0368"
+}
+
+// Each filter covers an eighth, so parts that came in rotation would fail at some of these gaps.
+test "every id gets its turn, whichever rounds' filters arrive" (first_seed: u64) {
+  gaps = each([1, 1, 1], [2, 2, 2], [7, 7, 7], [8, 8, 8], [9, 9, 9], [1, 15, 64])
+  var waiting = ids_between(64, 264), seed = first_seed
+  for turn in 0..240 {  // Chance alone would leave one waiting in fewer than one run in 10^11.
+    filter = build(ids_between(0, 64), 1, seed)
+    waiting.retain(id => not filter.covers(id))
+    seed = seed +% u64(gaps[turn % 3])
+  }
+
+  expect waiting.is_empty()
 }
 
 type FewIds = Int where 1 <= it <= 100

@@ -1,9 +1,9 @@
 // Divides a round's bytes among the nodes, so as to remove as much garbage as it can.
 //
 // The bytes go out in small steps, each to the node where it should remove the most for its cost.
-// A filter with much less than one bit for each live piece keeps nearly everything, so a node's
-// first step is a whole bit. On a tight budget, the nodes then take turns at getting a useful
-// filter, where an even split would give them all a useless one.
+// Up to one bit for each live piece, a filter is partial, and each byte of it removes as much as
+// the last. So a node's first step is a whole bit, or as much of that as is left. On a tight
+// budget, the nodes then take turns, where an even split would spend it on headers.
 import ./bloom { TableSize, max_table_bytes }
 import ./message { overhead }
 

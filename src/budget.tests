@@ -30,8 +30,14 @@ test "a tight budget buys one useful filter, for the dirtiest node" {
     == [none, 1000, none]
 }
 
-test "a node that's too large to help doesn't starve a small one" {
-  expect divide(204, [census(1_000_000, 9_000_000), census(800, 100)]) == [none, 155]
+test "a partial filter competes by the garbage in its part, however large its node" {
+  expect divide(204, [census(1_000_000, 9_000_000), census(800, 100)]) == [155, none]
+  expect divide(204, [census(1_000_000, 50_000), census(800, 100)]) == [none, 155]
+}
+
+// Past 106 bytes, the small node's table removes less than the large one's 0.28 pieces a byte.
+test "what a whole filter leaves can buy a partial one" {
+  expect divide(1000, [census(1_000_000, 100_000), census(80, 1000)]) == [796, 106]
 }
 
 test "a huge budget isn't spent for nothing" {

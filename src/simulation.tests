@@ -106,6 +106,17 @@ test "a budget with room for only one filter still cleans every node in the end"
   expect simulation.garbage() == 0
 }
 
+test "partial filters clean every node in the end, even if half of them are lost" {
+  scenario = Scenario { ..quiet, submissions: 100, budget: 53, faults: each(0, 50) }
+  var simulation = Simulation(scenario)
+  expect simulation.city.audit(Moment.epoch()).all(held => held.live > 32 and held.garbage() > 0)
+  for _ in 0..600 {
+    expect simulation.run_round().all(outcome => outcome.lost == 0)
+  }
+
+  expect simulation.garbage() == 0
+}
+
 test "uploads alone are no reason to send a filter" {
   var simulation = Simulation(Scenario { ..quiet, activity: 100, withdrawn: 0 })
   expect simulation.run_round().map(outcome => outcome.sent_bytes) == [0, 0, 0]
