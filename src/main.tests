@@ -173,6 +173,71 @@ test "the default city dwindles as README.md shows" with scenarios {
   })
 }
 
+test "a table with a byte less is partial, whatever becomes of it" with scenarios {
+  with_tool(() => {
+    arguments = "--nodes 1 --submissions 52 --activity 0 --rounds 6 --budget 78 --faults 100"
+    stdout = """
+      Start: 316 pieces on 1 node, 76 of them garbage.
+      Budget: 78 bytes a round.
+
+      round            live  bytes sent   discarded     garbage      missed  filters
+      1                 240          78           0          76          76  1 sent (1 partial)
+      2                 240          78           0          76          76  1 sent (1 partial), 1 damaged
+      3                 240          78           0          76          76  1 sent (1 partial), 1 damaged
+      4                 240          78           0          76          76  1 sent (1 partial), 1 damaged
+      5                 240          78           0          76          76  1 sent (1 partial)
+      6                 240          78           0          76          76  1 sent (1 partial), 1 damaged
+
+      No live piece was discarded.
+
+      """
+    expect run_command(arguments) == CommandResult { stdout }
+  })
+}
+
+test "two marked pieces too many make a filter partial, in a node's row too" with scenarios {
+  with_tool(() => {
+    arguments =
+      "--nodes 1 --submissions 53 --activity 0 --rounds 2 --budget 79 --faults 100 --by-node"
+    stdout = """
+      Start: 318 pieces on 1 node, 76 of them garbage.
+      Budget: 79 bytes a round.
+
+      round            live  bytes sent   discarded     garbage      missed  filters
+      1                 242          79           0          76          76  1 sent (1 partial)
+        node 0          242          79           0          76          76  1 sent (1 partial)
+      2                 242          79           0          76          76  1 sent (1 partial), 1 damaged
+        node 0          242          79           0          76          76  1 sent (1 partial), 1 damaged
+
+      No live piece was discarded.
+
+      """
+    expect run_command(arguments) == CommandResult { stdout }
+  })
+}
+
+test "the smallest filter is partial, and deletes nothing if it's mishandled" with scenarios {
+  with_tool(() => {
+    arguments = "--nodes 1 --submissions 5000 --activity 200 --rounds 5 "
+      + "--budget 50 --faults 100 --seed 7 --clock-error 21600s"
+    stdout = """
+      Start: 31,412 pieces on 1 node, 6,991 of them garbage.
+      Budget: 50 bytes a round.
+
+      round            live  bytes sent   discarded     garbage      missed  filters
+      1              25,347          50           0       7,366       6,959  1 sent (1 partial)
+      2              26,414          50           0       7,589       7,337  1 sent (1 partial), 1 damaged
+      3              27,348          50           0       7,862       7,553  1 sent (1 partial)
+      4              28,216          50           0       8,209       7,840  1 sent (1 partial)
+      5              29,248          50           0       8,449       8,205  1 sent (1 partial)
+
+      No live piece was discarded.
+
+      """
+    expect run_command(arguments) == CommandResult { stdout }
+  })
+}
+
 test "a budget may have a unit" with scenarios {
   with_tool(() => {
     (written, meant) = each(("1", "1 byte"), ("64K", "64,000 bytes"), ("2Mi", "2,097,152 bytes"))

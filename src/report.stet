@@ -48,9 +48,13 @@ fn summed_row(label: Str, outcomes: [Outcome]) -> Text {
   row(label, numbers.map(number => number.with_commas()), filters(outcomes))
 }
 
-// Says what became of the messages, as in "8 sent, 7 accepted, 1 damaged".
+// Says what became of the messages, as in "8 sent (2 partial), 7 accepted, 1 damaged".
 fn filters(outcomes: [Outcome]) -> Text {
-  var parts: List<Text> = ["{outcomes.count(outcome => outcome.sent_bytes > 0).with_commas()} sent"]
+  var sent = "{outcomes.count(outcome => outcome.sent_bytes > 0).with_commas()} sent"
+  partial = outcomes.count(outcome => outcome.was_sent_partial)
+  if partial > 0 { sent.add(" ({partial.with_commas()} partial)") }
+
+  var parts: List<Text> = [sent]
   verdicts = outcomes.flat_map(outcome => outcome.verdicts)
   for kind in Verdict.all {
     count = verdicts.count(verdict => verdict == kind)

@@ -43,6 +43,7 @@ pub fn fits_the_calendar(interval: Duration, rounds: Round) -> Bool {
 // What happened to one node in a round, and what it held at the end.
 pub data Outcome {
   sent_bytes: Size = 0,
+  was_sent_partial: Bool = false,
   verdicts: List<Verdict> = [],  // on the messages that reached it
   discarded: Size = 0,           // garbage
   lost: Size = 0,                // live pieces that it discarded
@@ -161,7 +162,12 @@ fn Simulation.send(edit self, plan: Plan, marking: Marking, edit outcomes: [Outc
   }
 
   messages = office.messages(plan, @city.catalog, marking, @city.stored_counts())
-  for node, bytes in messages { outcomes[node].sent_bytes = bytes.size }
+  for node, bytes in messages {
+    outcomes[node].sent_bytes = bytes.size
+    outcomes[node].was_sent_partial =
+      message.decode(bytes) is some(list) and list.filter.is_partial()
+  }
+
   @deliver(@network.carry(messages), tick_start(plan, ticks_per_phase), edit outcomes)
 }
 

@@ -70,6 +70,11 @@ test "every rule holds in every round, whatever the scenario" (
     for piece in live { expect city.holds(city.catalog.homes[piece], u64(piece)) }
     for node, outcome in outcomes {
       expect outcome.lost == 0
+      if activity == 0 {  // Then the marked pieces are just the live ones.
+        expect outcome.was_sent_partial
+          == (0 < 8 * (outcome.sent_bytes - 49) < outcome.holdings.live)
+      }
+
       expect outcome.verdicts.has(:accepted) or outcome.discarded == 0
       expect faults > 0 or outcome.verdicts.all(verdict => verdict is :accepted)
       expect outcome.holdings.live == live.count(piece => city.catalog.homes[piece] == node)
