@@ -163,6 +163,20 @@ test "clocks disagree by up to the stated error, and half are at its limits" {
   }
 }
 
+test "a seed gives the same city, residents and clocks under any budget" (
+  budget: SmallBudget,
+  seed: u64,
+) {
+  scenario = Scenario { ..quiet, submissions: 100, activity: 20, faults: 30, budget: 0, seed }
+  var unswept = Simulation(scenario), swept = Simulation(Scenario { ..scenario, budget })
+  for _ in 0..3 {
+    _ = unswept.run_round()
+    _ = swept.run_round()
+    expect swept.city.catalog == unswept.city.catalog
+    expect swept.clock_offsets() == unswept.clock_offsets()
+  }
+}
+
 test "clocks jump about within a round" {
   var simulation = Simulation(Scenario { ..quiet, nodes: 20, submissions: 0 })
   for tick in 0..ticks_per_round {

@@ -26,8 +26,28 @@ sweep 3700000 8 --submissions 1000000 --activity 0 --faults 0
 awk 'NR == 2 || NR == 3 { if ($5 * 15 > before) exit 1 } { before = $5 } END { if (before) exit 1 }' \
   rows || fail "the garbage didn't shrink to nothing"
 
-# Busy residents, many faults, and clocks that are as wrong as they may be.
+# A year on a thin link cleans every node. A node began with what round 1 discarded or left on it.
+sweep 2000 365 --activity 0 --faults 0 --by-node
+awk 'END { exit !($5 < 2500) }' rows || fail "a year at 2K left too much garbage"
+tr -d , < out | awk '
+  $1 == "node" { if (!($2 in began)) began[$2] = $5 + $6; left[$2] = $6 }
+  END { for (node = 0; node < 8; node++) if (!began[node] || left[node] * 100 > began[node] * 3) exit 1 }
+' || fail "a node kept more than 3% of its garbage"
+
+sweep 10000 365
+awk 'END { exit !($5 < 125000) }' rows || fail "a busy year at 10K left too much garbage"
+
+# This budget is too small for any node to get a whole filter.
+sweep 1000 100 --activity 0 --faults 0 --by-node
+tr -d , < out | awk '
+  $1 == "node" { discarded[$2] += $5 }
+  END { for (node = 0; node < 8; node++) if (!discarded[node]) exit 1 }
+' || fail "a node discarded nothing"
+
+# Busy residents, many faults, and clocks that are as wrong as they may be, with whole filters
+# and then with partial ones.
 sweep 500000 6 --activity 50000 --withdrawn 60 --faults 50 --clock-error 6h
+sweep 5000 6 --activity 50000 --withdrawn 60 --faults 50 --clock-error 6h
 
 # Many nodes, and room for only some of their messages.
 sweep 100000 3 --nodes 50000
