@@ -34,6 +34,7 @@ pub data Filter { seed: u64, probes: Probes, coverage: Coverage, bits: Table }
 pub fn build(ids: [PieceId], size: TableSize, seed: u64) -> Filter {
   claim every id in ids { result.keeps(id) }
   claim result.bits.size == size and result.seed == seed
+  claim result.is_partial() == (8 * size < ids.size)
 
   probes = best_probes(ids.size, size)
   coverage = best_coverage(ids.size, size)
@@ -49,7 +50,11 @@ pub fn build(ids: [PieceId], size: TableSize, seed: u64) -> Filter {
 
 pub fn Filter.is_partial(self) -> Bool { @coverage != full_coverage }
 
-pub fn Filter.covers(self, id: PieceId) -> Bool { is_covered(hash_of(id, @seed), @coverage) }
+pub fn Filter.covers(self, id: PieceId) -> Bool {
+  claim result or @is_partial()
+
+  is_covered(hash_of(id, @seed), @coverage)
+}
 
 pub fn Filter.keeps(self, id: PieceId) -> Bool {
   hash = hash_of(id, @seed)

@@ -50,6 +50,7 @@ fn mark(edit marks: [Bool], submission: Submission) {
 pub fn Marking.by_node(self, catalog: Catalog, node_count: Size) -> List<List<PieceId>> {
   require @marks.size <= catalog.homes.size
   claim result.size == node_count
+  claim every node, pieces in result { pieces.size == @count_on(catalog, node) }
   claim every piece, is_marked in @marks {
     if is_marked {
       catalog.homes[piece] < node_count and result[catalog.homes[piece]].has(u64(piece))
@@ -72,6 +73,12 @@ pub fn Marking.missed_uploads(self, catalog: Catalog, node_count: Size) -> List<
   }
 
   counts
+}
+
+// How many marked pieces a node has.
+pub spec fn Marking.count_on(self, catalog: Catalog, node: Size) -> Int {
+  range_list(0, @marks.size)
+    .count(piece => @marks[piece] and catalog.homes.get(piece) is some(home) and home == node)
 }
 
 pub spec fn is_all_marked(marks: [Bool], submission: Submission) -> Bool {

@@ -28,6 +28,8 @@ pub fn messages(plan: Plan, catalog: Catalog, marking: Marking, stored: [Size]) 
         and list.node == node
         and list.terms == plan.terms()
         and list.filter.seed == plan.hash_seed()
+        and list.filter.is_partial()
+          == (8 * list.filter.bits.size < marking.count_on(catalog, node))
         and every piece, is_marked in marking.marks {
           if is_marked and catalog.homes[piece] == node { list.filter.keeps(u64(piece)) }
         })
@@ -52,6 +54,7 @@ fn message_for(plan: Plan, node: NodeId, live: [PieceId], table: TableSize?) -> 
       and list.node == node
       and list.terms == plan.terms()
       and list.filter.seed == plan.hash_seed()
+      and list.filter.is_partial() == (8 * list.filter.bits.size < live.size)
       and every piece in live { list.filter.keeps(piece) })
 
   size = table else return []
