@@ -4,7 +4,9 @@ Simulates garbage collection across a consultation office's storage nodes. In ea
 traces its live submissions, divides a byte budget among the nodes, and sends each a Bloom filter of
 the pieces to keep. The nodes sweep while residents go on uploading, their clocks disagree and the
 network mishandles messages. A filter keeps some garbage by mistake, but the hashing changes each
-round, so later filters catch it.
+round, so later filters catch it. A filter with fewer bits than its node has marked pieces is
+partial: it covers only a part of the node, which changes with the hashing. So a small budget still
+cleans a large node, slowly.
 
 ## Running it
 
@@ -25,27 +27,30 @@ Build it with `stet build -o tmp/bloomsweep`. With no new submissions, the garba
     No live piece was discarded.
 
 `live` and `garbage` count the pieces on the nodes as the round ends. `missed` is the part of that
-garbage that was already garbage when the round began. `filters` says how many were sent, and what
-the nodes made of those that arrived, including late ones from the round before.
+garbage that was already garbage when the round began. `filters` says how many were sent, how many
+of those were partial, as in `3 sent (1 partial)`, and what the nodes made of those that arrived,
+including late ones from the round before.
 
     tmp/bloomsweep --budget 30K --nodes 4 --by-node   # a tight budget, so the nodes take turns
+    tmp/bloomsweep --budget 2K --rounds 365           # a thin link, so filters are partial
     tmp/bloomsweep --clock-error 6h --activity 20000  # bad clocks and busy residents
     tmp/bloomsweep --faults 100                       # no filter arrives properly
     tmp/bloomsweep --help
 
 The city is made up from `--seed`, and the same options always give the same report. No files are
 read or written. The exit code is 2 for a wrong option, and 1 if a live piece was discarded, which
-would be a bug. With 19 million pieces on eight nodes and four cores, making the city takes about 4
-seconds and 1.4 GB, and a round about half a second. The message format is at the top of
-src/message.stet.
+would be a bug. A city that's too large for memory ends the run with 102. With 19 million pieces on
+eight nodes and four cores, making the city takes about 4 seconds and 1.4 GB, and a round about half
+a second. The message format is at the top of src/message.stet.
 
 ## What's proved
 
 These hold for the whole simulation, from `main` down, with any options. The claims are on `City` in
 src/city.stet and on `Simulation.run_round` in src/simulation.stet.
 
-- No live piece is discarded, however small the filter. Every piece of a published submission or an
-  open draft is on its node after each upload, delivery and step of a sweep.
+- No live piece is discarded, however small the filter and whatever part it covers. Every piece of a
+  published submission or an open draft is on its node after each upload, delivery and step of a
+  sweep.
 - A piece that's uploaded or reattached during a round is on its node when that round ends, even if
   its draft has been withdrawn by then.
 - A node only sweeps against a list that's addressed to it and is from the current round, whichever
@@ -60,14 +65,16 @@ They rest on these, which are proved too:
   further out than the stated error. If the piece has been swept, the resident uploads it again.
 - When marking ends, every live piece is either marked or recent. A node's filter keeps all of its
   marked pieces, and its list spares the recent ones, even on the slowest clock.
+- A filter is partial exactly when its table has fewer bits than its node has marked pieces. Any
+  other filter covers every piece.
 - Only an open draft ever changes, and no submission loses an attachment.
-- A message reads back as it was written. One with a byte changed, or that's cut short or
-  lengthened, is never taken as intact.
+- A message reads back as it was written, including what it covers. One with any byte changed, or
+  that's cut short or lengthened, is never taken as intact.
 - A node accepts a message if, and only if, it's intact and well formed, addressed to that node,
   unexpired, and from a later round than any that the node has accepted before.
-- A node only discards a piece if it has accepted a list that hasn't expired, the filter doesn't
-  keep the piece, and the piece is older than the list's cutoff. Within the stated clock error, a
-  list can't discard anything once the next round begins.
+- A node only discards a piece if it has accepted a list that hasn't expired, the piece is in the
+  filter's part, the filter doesn't keep it, and it's older than the list's cutoff. Within the
+  stated clock error, a list can't discard anything once the next round begins.
 
 The proofs are about calls that return. Outside src/bloom.stet and src/message.stet, they don't rule
 out a panic, and nowhere do they rule out running out of memory.
@@ -77,8 +84,10 @@ out a panic, and nowhere do they rule out running out of memory.
 - That anything is collected at all, since a node that never discarded would keep every rule above.
   Tests show that a node discards the garbage that its filter doesn't keep, that filters make as few
   mistakes as theory says, and that a new seed makes different ones.
-- That the budget is divided well. It isn't always the best split, and it can leave a large node
-  with no filter for many rounds (see NOTES.md).
+- Which pieces are in a partial filter's part: that it's small enough to be useful, and that every
+  piece gets its turn, at even or uneven gaps. The turns come by chance, so none has a deadline.
+- That the budget is divided well, though it isn't always the best split. On the default city with
+  no new submissions or faults, a year at 2K leaves each node under 3% of its garbage.
 - That the simulation is as hard as it says: clocks disagree up to the stated error, residents are
   active while the nodes sweep, and the network mishandles its share of the messages.
 - That the options reach the simulation, and that the report adds up and prints its numbers
