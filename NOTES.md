@@ -15,6 +15,9 @@ None.
 6. The hashing changes each round, so garbage that one filter kept by mistake can be caught later.
 7. The report gives the garbage that's really on the nodes.
 8. A filter deletes nothing outside the part that it covers.
+9. These rules hold for any history, just as for a made-up city.
+10. The list is true and complete. Each time a piece leaves a node or comes back, that round has
+    exactly one line for it, and `Left` names just the garbage that's really there.
 
 ## Other rules
 - An open draft's attachments are live.
@@ -47,3 +50,16 @@ None.
 - A mishandled message has a bit flipped, is cut short, goes to the next node, is held until the
   next round begins, or is dropped. It isn't sent again. With one node, a misdirected one is lost.
 - If a bug ever loses a live piece, the run stops after that round, and says how many were lost.
+- Marking and sweeping take eight evenly spaced steps each, and marking starts from the newest
+  draft. A step comes before a history's event of the same time, and such events go in the file's
+  order.
+- A history's events before round 1 are played while every clock is right.
+- A history's time is anything that `--interval` takes and that's one word, or zero. So a negative
+  one is malformed, as is one that's finer than a microsecond.
+- Only spaces and tabs separate a history's words. Names are compared and listed byte for byte, and
+  needn't be UTF-8. A byte-order mark at the start is ignored.
+- An upload names at least one node, in digits alone.
+- `--submissions`, `--activity` and `--withdrawn` are refused with `--history` even at their default
+  values.
+- `Not played` writes its count with commas, as the report does. The list's piece and node numbers
+  have none.
