@@ -1,0 +1,142 @@
+// What residents really did, as the office wrote it down, with one event on each line:
+//
+//   TIME upload DRAFT FILE NODE...
+//   TIME attach DRAFT FILE
+//   TIME publish DRAFT
+//   TIME withdraw DRAFT
+//
+// Drafts and pieces are numbered as they appear, which is how the catalog will number them.
+import cli
+import ./catalog { Attachment, SubmissionId }
+import ./city { NodeCount }
+import ./message { NodeId }
+
+type Name = List<u8>  // It's any word, so it needn't be UTF-8.
+
+data File { name: Name, pieces: Attachment }
+
+type Action = upload(Attachment) | attach(Attachment) | publish | withdraw
+
+data Event { time: Duration, draft: SubmissionId, action: Action }
+
+pub type History {
+  events: List<Event> = [],
+  files: List<File> = [],    // in order of upload
+  homes: List<NodeId> = [],  // for each piece id
+}
+
+table Verb | min_words: Size | takes_more: Bool | operands: LogLine {
+  upload   | 5               | true             | "DRAFT FILE NODE..."
+  attach   | 4               | false            | "DRAFT FILE"
+  publish  | 3               | false            | "DRAFT"
+  withdraw | 3               | false            | "DRAFT"
+}
+
+pub data BadLine { number: Size, reason: LogLine }
+
+data Draft { id: SubmissionId, is_open: Bool = true }
+
+// Checks a history a line at a time, so that playing it can't go wrong.
+pub type Parser {
+  nodes: NodeCount,
+  line_number: Size = 0,
+  drafts: Map<Name, Draft> = Map(),
+  files: Map<Name, Attachment> = Map(),
+  history: History = History {},
+}
+
+pub fn Parser.new(nodes: NodeCount) -> Parser { Parser { nodes } }
+
+// Takes the next line, without its ending.
+pub fn Parser.add_line(edit self, line: [u8]) {
+  @line_number += 1
+  words = line.split_in(blanks).filter(word => not word.is_empty())
+  if words.is_empty() or words[0].starts_with("#") { return }
+
+  time = @time(words[0])
+  verb = @verb(words)
+  draft = @draft(words[2], verb)
+  action: Action = match verb {
+    :upload => :upload(@new_file(words[3], words[4..]))
+    :attach => :attach(@earlier_file(words[3]))
+    :publish => :publish
+    :withdraw => :withdraw
+  }
+
+  @history.events.push(Event { time, draft, action })
+}
+
+pub fn Parser.finish(take self) -> History { take @history }
+
+const blanks = ascii_set(" \t")
+
+fn Parser.time(self, word: [u8]) -> Duration {
+  time = parse_time(word)
+    else fail @bad_line("the time {word.utf8_lossy()} isn't written like 0s, 250ms or 1h30m")
+  if @history.events.last() is some(previous) and time < previous.time {
+    fail @bad_line("the time {word.utf8_lossy()} is before the previous event's")
+  }
+
+  time
+}
+
+data TimeOperand { time: Duration }
+
+TimeOperand is cli.Cli { time as "TIME" }
+
+// This reads it just as `--interval` is read. `time.parse_duration` would also take a negative
+// time, and round off one that's finer than a microsecond.
+fn parse_time(word: [u8]) -> Duration? {
+  operand = cli.parse<TimeOperand>("bloomsweep", ["--", try word.utf8()]) catch _ { return none }
+  operand.time
+}
+
+fn Parser.verb(self, words: [[u8]]) -> Verb {
+  word = words.get(1) else fail @bad_line("too few words: expected an event after the time")
+  verb = Verb.from_name(word.utf8_lossy()) else fail @bad_line("unknown event {word.utf8_lossy()}")
+  if words.size < verb.min_words {
+    fail @bad_line("too few words: expected TIME {verb.name} {verb.operands}")
+  }
+
+  if words.size > verb.min_words and not verb.takes_more {
+    fail @bad_line("too many words: expected TIME {verb.name} {verb.operands}")
+  }
+
+  verb
+}
+
+// Opens or closes the draft, if the event does.
+fn Parser.draft(edit self, name: [u8], verb: Verb) -> SubmissionId {
+  closes = verb is :publish | :withdraw
+  known = @drafts.get(name)
+  if known is none and closes { fail @bad_line("unknown draft {name.utf8_lossy()}") }
+
+  draft = known else Draft { id: @drafts.size }
+  if not draft.is_open { fail @bad_line("the draft {name.utf8_lossy()} is closed") }
+  @drafts[name] = Draft { id: draft.id, is_open: not closes }
+  draft.id
+}
+
+fn Parser.new_file(edit self, name: [u8], nodes: [[u8]]) -> Attachment {
+  if @files.has(name) {
+    fail @bad_line("the file {name.utf8_lossy()} is already uploaded")
+  }
+
+  first = @history.homes.size
+  for word in nodes { @history.homes.push(@node(word)) }
+  pieces = Attachment { first, end: @history.homes.size }
+  @files[name] = pieces
+  @history.files.push(File { name, pieces })
+  pieces
+}
+
+fn Parser.earlier_file(self, name: [u8]) -> Attachment {
+  @files.get(name) else fail @bad_line("the file {name.utf8_lossy()} hasn't been uploaded")
+}
+
+fn Parser.node(self, word: [u8]) -> NodeId {
+  if word.parse_digits(10) is some(node) and node < @nodes { return u32(node) }
+  fail @bad_line("there's no node {word.utf8_lossy()}, since --nodes allows 0 to {@nodes - 1}")
+}
+
+fn Parser.bad_line(self, reason: LogLine) -> BadLine { BadLine { number: @line_number, reason } }

@@ -1,0 +1,93 @@
+pub fn parse(text: [u8], nodes: NodeCount = 3) -> History {
+  var parser = Parser(nodes)
+  for line in text.split('\n') { parser.add_line(line) }
+  parser.finish()
+}
+
+test "drafts and pieces are numbered as they appear" {
+  history = parse("""
+    0s upload ann plan 0 2 2
+    1h attach bob plan
+    1h upload ann ann 1
+    2d20h withdraw ann
+    1w publish bob
+    """)
+  (plan, ann) = (Attachment { first: 0, end: 3 }, Attachment { first: 3, end: 4 })
+  expect history.homes == [0, 2, 2, 1]
+  expect history.events == [
+    Event { time: 0s, draft: 0, action: :upload(plan) },
+    Event { time: 1h, draft: 1, action: :attach(plan) },
+    Event { time: 1h, draft: 0, action: :upload(ann) },
+    Event { time: 68h, draft: 0, action: :withdraw },
+    Event { time: 168h, draft: 1, action: :publish },
+  ]
+}
+
+test "blank lines and comments are skipped, and runs of spaces and tabs separate words" {
+  expect parse("\n \t\n#0s publish a\n\t # b\n \t0s\t upload  a\tf 0 \t")
+    == parse("0s upload a f 0")
+  expect parse("") == History {}
+}
+
+test "a name is any word" {
+  name: List<u8> = each(['#', 'x'], ['a', 0x0c, 'b'], ['a', '\r', 'b'], [0xc2, 0xa0], [0xe9])
+  history = parse(concat(["0s upload ", name, " ", name, " 0\n0s attach ", name, " ", name]))
+  expect history.files.map(file => file.name) == [name]
+  expect history.events.map(event => event.draft) == [0, 0]
+}
+
+test "names that aren't UTF-8 are still told apart" {
+  history = parse(concat(["0s upload a ", [0xe8], " 0\n0s upload a ", [0xe9], " 0"]))
+  expect history.files.size == 2
+}
+
+table Mistake    | line: Str                  | reason: Str {
+  unknown_event  | "1h Publish open"          | "unknown event Publish"
+  only_time      | "1h"                       | "too few words: expected an event after the time"
+  no_nodes       | "1h upload open g"         | "too few words: expected TIME upload DRAFT FILE NODE..."
+  no_file        | "1h attach open"           | "too few words: expected TIME attach DRAFT FILE"
+  no_draft       | "1h withdraw"              | "too few words: expected TIME withdraw DRAFT"
+  attach_to_node | "1h attach open f 0"       | "too many words: expected TIME attach DRAFT FILE"
+  late_comment   | "1h publish open #done"    | "too many words: expected TIME publish DRAFT"
+  no_unit        | "3600 publish open"        | "the time 3600 isn't written like 0s, 250ms or 1h30m"
+  earlier        | "59m59s publish open"      | "the time 59m59s is before the previous event's"
+  high_node      | "1h upload open g 0 3"     | "there's no node 3, since --nodes allows 0 to 2"
+  negative_node  | "1h upload open g -1"      | "there's no node -1, since --nodes allows 0 to 2"
+  wrapping_node  | "1h upload a g 4294967296" | "there's no node 4294967296, since --nodes allows 0 to 2"
+  second_upload  | "1h upload open f 0"       | "the file f is already uploaded"
+  unknown_file   | "1h attach open open"      | "the file open hasn't been uploaded"
+  unknown_draft  | "1h publish f"             | "unknown draft f"
+  never_opened   | "1h withdraw new"          | "unknown draft new"
+  after_publish  | "1h upload published g 0"  | "the draft published is closed"
+  after_withdraw | "1h attach withdrawn f"    | "the draft withdrawn is closed"
+  taken_back     | "1h withdraw published"    | "the draft published is closed"
+  closed_twice   | "1h withdraw withdrawn"    | "the draft withdrawn is closed"
+}
+
+test "the first bad line is refused with its number and the reason" {
+  mistake = each(Mistake.all)
+  _ = parse("""
+    # Skipped lines count.
+    0s upload open f 0
+    0s attach published f
+
+    0s attach withdrawn f
+    1h publish published
+    1h withdraw withdrawn
+    {mistake.line}
+    nonsense
+    """) catch bad {
+    expect bad.number == 8 and "{bad.reason}" == mistake.reason
+    return
+  }
+
+  panic("it was accepted")
+}
+
+test "a time is written as for --interval" {
+  (word, time) = each(("0", 0s), ("1.5h", 90m), ("1000ns", 1us), ("P1D", 24h), ("1y", 8760h))
+  expect parse_time(word) == time
+  for wrong in ["-1s", "1500ns", "1m1h", "1H", "40000y", "--help"] {
+    expect parse_time(wrong) is none
+  }
+}
