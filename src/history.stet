@@ -8,7 +8,7 @@
 // Drafts and pieces are numbered as they appear, which is how the catalog will number them.
 import cli
 import ./catalog { Attachment, SubmissionId }
-import ./city { NodeCount }
+import ./city { City, NodeCount }
 import ./message { NodeId }
 
 type Name = List<u8>  // It's any word, so it needn't be UTF-8.
@@ -19,11 +19,32 @@ type Action = upload(Attachment) | attach(Attachment) | publish | withdraw
 
 data Event { time: Duration, draft: SubmissionId, action: Action }
 
+// A time that's beyond the calendar gives its last moment, which no run reaches.
+fn Event.moment(self) -> Moment { Moment.epoch() + @time }
+
 pub type History {
   events: List<Event> = [],
   files: List<File> = [],    // in order of upload
   homes: List<NodeId> = [],  // for each piece id
+  played: Size = 0,          // how many of the events have happened
+} where played <= events.size
+
+// Plays the events that come before `end`, in a city that only this history has filled.
+pub fn History.play_until(edit self, edit city: City, end: Moment) {
+  while @events.get(@played) is some(event) and event.moment() < end {
+    if event.draft == city.catalog.submissions.size { _ = city.open_draft() }
+    match event.action {
+      :upload(pieces) => city.upload(event.draft, @homes[pieces.first..pieces.end], event.moment())
+      :attach(pieces) => city.attach(event.draft, pieces, event.moment())
+      :publish => city.publish(event.draft)
+      :withdraw => city.withdraw(event.draft, event.moment())
+    }
+
+    @played += 1
+  }
 }
+
+pub fn History.unplayed(self) -> Size { @events.size - @played }
 
 table Verb | min_words: Size | takes_more: Bool | operands: LogLine {
   upload   | 5               | true             | "DRAFT FILE NODE..."

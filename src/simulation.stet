@@ -6,6 +6,7 @@
 import random { Rng }
 import ./catalog { SubmissionId }
 import ./city { City, ClockError, Holdings, NodeCount }
+import ./history { History }
 import ./marking { Marking }
 import ./message { Round }
 import ./network { Delivery, Network }
@@ -54,6 +55,7 @@ pub type Simulation {
   scenario: Scenario,
   pub readonly city: City,
   residents: Residents,
+  pub readonly history: History?,  // If there is one, it's played in place of the residents.
   network: Network,
   clock_rng: Rng,
   round: Round = 0,
@@ -64,16 +66,21 @@ pub type Simulation {
   claim every method { @scenario == old @scenario }
 
 // Each part draws its own random numbers, so a seed gives the same city under any budget or faults.
-pub fn Simulation.new(scenario: Scenario) -> Simulation {
+pub fn Simulation.new(scenario: Scenario, take history: History? = none) -> Simulation {
   claim result.is_between_rounds()
   claim result.scenario == scenario
 
   var city = City(scenario.nodes, scenario.clock_error)
   var residents = Residents(random.stream(scenario.seed, 0), scenario.withdrawn)
-  for _ in 0..scenario.submissions { residents.visit(edit city, Moment.epoch()) }
+  if edit history is some(recorded) {
+    recorded.play_until(edit city, Moment.epoch() + scenario.interval)
+  } else {
+    for _ in 0..scenario.submissions { residents.visit(edit city, Moment.epoch()) }
+  }
 
   network = Network(random.stream(scenario.seed, 1), scenario.faults)
-  Simulation { scenario, city, residents, network, clock_rng: random.stream(scenario.seed, 2) }
+  clock_rng = random.stream(scenario.seed, 2)
+  Simulation { scenario, city, residents, history, network, clock_rng }
 }
 
 // Returns an Outcome for each node.
@@ -223,13 +230,23 @@ fn Simulation.deliver(edit self, deliveries: [Delivery], time: Moment, edit outc
   }
 }
 
-// Moves the clocks, and then has the tick's share of the round's residents visit at even intervals.
+// Moves the clocks, and then plays the tick's part of the history. With no history, the tick's
+// share of the round's residents visit at even intervals.
 fn Simulation.pass_tick(edit self, plan: Plan, tick: Size) {
   claim @city.follows(old @city, plan.began)
 
   for node in 0..@scenario.nodes { @city.set_clock(u32(node), @draw_clock_offset()) }
 
   (start, end) = (tick_start(plan, tick), tick_start(plan, tick + 1))
+  if edit @history is some(recorded) {
+    // An interval may not divide evenly, so the last tick takes what's left of the round.
+    recorded.play_until(
+      edit @city,
+      if tick == ticks_per_round - 1 { plan.next_begins } else { end },
+    )
+    return
+  }
+
   visits = (@scenario.activity + ticks_per_round - 1 - tick) / ticks_per_round
   for i in 0..visits {
     @residents.visit(edit @city, start + (end - start) / visits * i)

@@ -1,4 +1,5 @@
 import ./bloom
+import ./history { parse }
 import ./message { KeepList, Terms }
 
 const quiet = Scenario {
@@ -246,4 +247,49 @@ test "the seed chooses the clocks and the faults too" {
 
   messages: List<List<u8>> = List.filled(20, [0])
   expect first.network.carry(messages) != second.network.carry(messages)
+}
+
+fn playing(text: Str, scenario: Scenario = quiet) -> Simulation {
+  Simulation(scenario, parse(text))
+}
+
+test "a round has the events up to the next one's start, even if ticks don't divide it" {
+  interval = each(1us, 31us, 33us, 1000us, 24h)
+  times = [interval - 1us, interval, interval * 2 - 1us, interval * 2]
+  lines = List.filled_by(4, file => "{times[file].micros()}us upload a {file} 0")
+  var simulation = playing(lines.join("\n"), Scenario { ..quiet, interval, clock_error: 0s })
+  expect simulation.city.stored_counts() == [1, 0, 0]
+  expect simulation.run_round()[0].holdings == Holdings { live: 3 }
+  expect simulation.history?.unplayed() == 1
+}
+
+test "an event that's beyond the calendar is never played" {
+  scenario = Scenario { ..quiet, interval: 40_000_000h }
+  var simulation = playing("0s upload a f 0\n36000y withdraw a", scenario)
+  for _ in 0..2 {
+    expect simulation.run_round()[0].holdings == Holdings { live: 1 }
+  }
+
+  expect simulation.history?.unplayed() == 1
+}
+
+// With two drafts, marking reaches the second at hour 24 and the first 45 minutes later.
+test "a step of marking comes before an event of the same time" {
+  (time, discarded) = each(("24h44m59.999999s", 1), ("24h45m", 0))
+  var simulation = playing("0s upload a f 0\n0s upload b g 1\n{time} withdraw a")
+  expect simulation.run_round().map(outcome => outcome.discarded) == [discarded, 0, 0]
+}
+
+test "a step of a sweep comes before an event of the same time" {
+  (time, discarded) = each(("29h59m59.999999s", 0), ("30h", 1))
+  var simulation = playing("0s upload a f 0\n0s withdraw a\n{time} attach b f")
+  outcome = simulation.run_round()[0]
+  expect outcome.discarded == discarded and outcome.holdings == Holdings { live: 1 }
+}
+
+test "a file that moves to a draft that marking has passed is spared, on any clock" (seed: u64) {
+  text = "0s upload a f 0 1 2\n0s upload a g 0 1 2\n0s upload b h 0\n24h attach b f\n24h withdraw a"
+  var simulation = playing(text, Scenario { ..quiet, clock_error: 6h, seed })
+  expect simulation.run_round().all(outcome => outcome.lost == 0)
+  for piece in 0..3 { expect simulation.city.holds(u32(piece), u64(piece)) }
 }
