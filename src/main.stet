@@ -1,7 +1,11 @@
 // bloomsweep [OPTIONS]
 //
-// Exits with 1 if a live piece was discarded, which would be a bug, and with 2 for a wrong option.
+// Exits with 1 if a live piece was discarded, which would be a bug, and with 2 for a wrong option,
+// or a history that's bad or can't be read.
 import cli
+import io
+import ./city { NodeCount }
+import ./history { BadLine, History, Parser }
 import ./options { Options }
 import ./report
 import ./simulation { Simulation }
@@ -10,8 +14,25 @@ fn main() -> u8 {
   claim every run(_, _) returned code { result == code }
 
   chosen = cli.read<Options>("bloomsweep") catch e { return cli.report(e) }
-  var simulation = Simulation(chosen.scenario())
+  var recorded: History? = none
+  if chosen.history is some(source) {
+    recorded = read_history(source.path(), chosen.nodes) catch e {
+      return match e {
+        BadLine(bad) => io.report(2, "bloomsweep: line {bad.number}: {bad.reason}")
+        io.Error(error) => io.report(2, "bloomsweep: can't read --history: {error}")
+      }
+    }
+  }
+
+  var simulation = Simulation(chosen.scenario(), recorded)
   run(edit simulation, chosen)
+}
+
+// Reads standard input if there's no path.
+fn read_history(path: Path?, nodes: NodeCount) -> History {
+  var parser = Parser(nodes)
+  io.reader_or_stdin(path).each_line(line => parser.add_line(line))
+  parser.finish()
 }
 
 // Runs the rounds, prints the report and returns the exit code.
@@ -33,6 +54,11 @@ fn run(edit simulation: Simulation, chosen: Options) -> u8 {
     if lost > 0 { break }
   }
 
-  Console.print("\n{report.closing(lost)}")
+  Console.print("")
+  if simulation.history is some(recorded) and recorded.unplayed() > 0 {
+    Console.print(report.not_played(recorded.unplayed()))
+  }
+
+  Console.print(report.closing(lost))
   if lost == 0 { 0 } else { 1 }
 }

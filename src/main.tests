@@ -1,5 +1,5 @@
 // These tests run the real main on a simulated machine.
-import server/scenarios { CommandResult, run_command }
+import server/scenarios { CommandResult, run_command, write_file }
 import ./simulation { sabotage }
 
 fn with_tool(scene: fn()) { scenarios.run(main, autostart: false, scene) }
@@ -285,10 +285,10 @@ test "a lost piece ends the run with that round, and the exit code is 1" {
   sabotage(edit simulation, u32(victim))
   expect run(edit simulation, chosen) == 1
 
-  [_opening, row, closing] =
+  [_opening, row, blank, closing] =
     Console.print.calls.map(call => call.args.t) else panic("one round ran")
   expect row.starts_with("1 ")
-  expect closing == "\nFailed: {live.with_commas()} live pieces discarded."
+  expect blank == "" and closing == "Failed: {live.with_commas()} live pieces discarded."
 }
 
 test "a single lost piece is enough to fail the run" {
@@ -303,4 +303,92 @@ test "a single lost piece is enough to fail the run" {
   }
 
   expect losses.has(0) and losses.has(1)
+}
+
+test "a history meets the seed's faults, and its late events are counted" with scenarios {
+  with_tool(() => {
+    arguments = "--history history.txt --rounds 2 --faults 50 --seed 3"
+    history = """
+      0s upload a one 0 1 2 3 4 5 6 7
+      0s upload b two 7 7 0
+      1h withdraw a
+      1h publish b
+      1w attach c one
+      1w publish c
+
+      """
+    write_file("history.txt", history)
+    stdout = """
+      Start: 11 pieces on 8 nodes, 8 of them garbage.
+      Budget: 200,000 bytes a round.
+
+      round            live  bytes sent   discarded     garbage      missed  filters
+      1                   3         403           4           4           4  8 sent, 4 accepted, 2 misaddressed
+      2                   3         202           2           2           2  4 sent, 2 accepted, 1 outdated
+
+      Not played: 2 events after the last round.
+      No live piece was discarded.
+
+      """
+    expect run_command(arguments) == CommandResult { stdout }
+  })
+}
+
+test "an empty history is an empty city" with scenarios {
+  with_tool(() => {
+    expect run_command("--history -", input: each("", "\r\n# Nothing yet.\r\n"))
+      == run_command("--submissions 0 --activity 0")
+  })
+}
+
+test "with no rounds, only the events before round 1 are played" with scenarios {
+  with_tool(() => {
+    input = "0s upload a f 0 0\n24h withdraw a\n"
+    lines = run_command("--history - --rounds 0", input: input).stdout.lines()
+    expect lines[0] == "Start: 2 pieces on 8 nodes, 0 of them garbage."
+    expect lines[4..]
+      == ["", "Not played: 1 event after the last round.", "No live piece was discarded."]
+  })
+}
+
+test "a bad line is refused, even if it wouldn't be played" with scenarios {
+  with_tool(() => {
+    history = """
+      # The last two lines are both bad.
+      0s upload a f 0
+
+      1h publish a
+      9d attach a f
+      9d upload b g 8
+
+      """
+    write_file("history.txt", history)
+    expect run_command("--history history.txt --rounds 1")
+      == CommandResult { exit_code: 2, stderr: "bloomsweep: line 5: the draft a is closed\n" }
+  })
+}
+
+test "a history may name just the nodes that --nodes allows" with scenarios {
+  with_tool(() => {
+    (nodes, exit_code) = each((8, 2), (9, 0))
+    expect run_command("--history - --nodes {nodes}", input: "0s upload a f 8").exit_code
+      == exit_code
+  })
+}
+
+test "a history that can't be read is named" with scenarios {
+  with_tool(() => {
+    stderr = "bloomsweep: can't read --history: \"gone.txt\": no such file or folder\n"
+    expect run_command("--history gone.txt") == CommandResult { exit_code: 2, stderr }
+  })
+}
+
+test "a made-up city's options are refused with a history, even at their defaults" with scenarios {
+  with_tool(() => {
+    (option, value) = each(("--submissions", 100_000), ("--activity", 1000), ("--withdrawn", 25))
+    write_file("history.txt", "0s upload a f 0\n")
+    stderr = "bloomsweep: {option} can't be used with --history (see --help)\n"
+    expect run_command("--history history.txt {option} {value}")
+      == CommandResult { exit_code: 2, stderr }
+  })
 }

@@ -28,6 +28,10 @@ pub fn node_row(node: Size, outcomes: [Outcome]) -> Text {
   summed_row(padded_label(node_label(node), outcomes.size), [outcomes[node]])
 }
 
+pub fn not_played(events: Size) -> Text {
+  "Not played: {counted(events, "event")} after the last round."
+}
+
 pub fn closing(lost: Size) -> Text {
   if lost == 0 {
     "No live piece was discarded."

@@ -27,3 +27,5 @@ test "partial filters are counted among those sent, and only named if there are 
 
 expect closing(1) == "Failed: 1 live piece discarded."
 expect closing(2) == "Failed: 2 live pieces discarded."
+expect not_played(1) == "Not played: 1 event after the last round."
+expect not_played(1000) == "Not played: 1,000 events after the last round."
