@@ -13,13 +13,18 @@ pub type ClockError = Duration where it >= 0s, "can't be negative"
 // the office nor a node ever reads it.
 type Usage = live(holders: Size) | orphaned(since: Moment)
 
-type Site { node: Node, clock_offset: Duration = 0s }
+// A piece left its node, or came back to it. Its first upload isn't a move.
+pub data Move { piece: Size, kind: MoveKind }
+pub type MoveKind = discarded | uploaded_again
+
+type Site { node: Node, clock_offset: Duration = 0s, moves: List<Move> = [] }
 
 fn Site.clock(self, time: Moment) -> Moment { time + @clock_offset }
 
 pub type City {
   pub readonly catalog: Catalog = Catalog(),
   pub readonly clock_error: ClockError,  // the most that a node's clock differs from the office's
+  pub readonly notes_moves: Bool,  // It takes time and memory, so it's only done if it's asked for.
   sites: List<Site>,
   usage: List<Usage> = [],  // for each piece id
 }
@@ -45,8 +50,9 @@ pub fn Holdings.garbage(self) -> Size { @missed + @fresh }
 // What a node discarded. The `lost` ones were live, which must never happen.
 pub data Discards { garbage: Size = 0, lost: Size = 0 }
 
-pub fn City.new(nodes: NodeCount, clock_error: ClockError) -> City {
-  City { clock_error, sites: List.filled_by(nodes, id => Site { node: Node(u32(id)) }) }
+pub fn City.new(nodes: NodeCount, clock_error: ClockError, notes_moves: Bool = false) -> City {
+  sites = List.filled_by(nodes, id => Site { node: Node(u32(id)) })
+  City { clock_error, notes_moves, sites }
 }
 
 pub fn City.node_count(self) -> Size { @sites.size }
@@ -72,11 +78,31 @@ pub fn City.upload(edit self, draft: SubmissionId, homes: [NodeId], time: Moment
 
   attachment = @catalog.register(homes)
   @usage.grow_to(attachment.end, :orphaned(time))
-  @attach(draft, attachment, time)
+  @attach_and_store(draft, attachment, time)
+}
+
+// Attaches a file that was uploaded earlier. Any pieces that have been swept are uploaded again.
+pub fn City.attach(edit self, draft: SubmissionId, attachment: Attachment, time: Moment) {
+  claim every piece in attachment.first..attachment.end {
+    @stored_at(piece) == @clock(@catalog.homes[piece], time)
+  }
+
+  claim @follows(old self, time)
+
+  if @notes_moves {
+    for piece in attachment.first..attachment.end {
+      edit site = @sites[@catalog.homes[piece]]
+      if not site.node.pieces.has(u64(piece)) {
+        site.moves.push(Move { piece, kind: :uploaded_again })
+      }
+    }
+  }
+
+  @attach_and_store(draft, attachment, time)
 }
 
 // Every way of attaching comes through here, since marking relies on the pieces being stored anew.
-pub fn City.attach(edit self, draft: SubmissionId, attachment: Attachment, time: Moment) {
+fn City.attach_and_store(edit self, draft: SubmissionId, attachment: Attachment, time: Moment) {
   claim every piece in attachment.first..attachment.end {
     @stored_at(piece) == @clock(@catalog.homes[piece], time)
   }
@@ -177,9 +203,33 @@ pub fn City.sweep(edit self, steps_left: Size, time: Moment) -> List<Discards> {
 
     edit site = part[0]
     discarded = site.node.sweep(site.node.unswept.ceil_div(steps_left), site.clock(time))
+    if @notes_moves {
+      for piece in discarded {
+        site.moves.push(Move { piece: Int(piece), kind: :discarded })
+      }
+    }
+
     lost = discarded.count(piece => @usage[Int(piece)] is :live(_))
     Discards { garbage: discarded.size - lost, lost }
   })
+}
+
+// Returns the moves that have been noted since the last call, by piece and then as they happened.
+pub fn City.take_moves(edit self) -> List<Move> {
+  var moves = List<Move>()
+  for edit site in @sites { moves.append(replace(edit site.moves, [])) }
+  moves.sort_by_int(move => move.piece)
+  moves
+}
+
+// Lists the pieces that are still on their nodes though nothing needs them, in order.
+pub fn City.garbage(self) -> List<Size> {
+  var garbage = List<Size>()
+  for piece, home in @catalog.homes {
+    if @usage[piece] is :orphaned(_) and @holds(home, u64(piece)) { garbage.push(piece) }
+  }
+
+  garbage
 }
 
 // Looks at every piece on every node.

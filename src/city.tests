@@ -14,8 +14,8 @@ const plan = Plan {
 }
 
 // One node, which has the pieces 0 and 1 of a withdrawn draft, and piece 2 of an open one.
-fn small_city() -> City {
-  var city = City(1, plan.clock_error)
+fn small_city(notes_moves: Bool = false) -> City {
+  var city = City(1, plan.clock_error, notes_moves)
   for homes in [[u32(0), 0][..], [u32(0)][..]] {
     draft = city.open_draft()
     city.upload(draft, homes, at(0))
@@ -111,4 +111,37 @@ test "reattaching a swept attachment uploads it again" {
   expect city.sweep_against(city.mark()).garbage == 2 and not city.holds(0, 0)
   city.attach(1, city.catalog.submissions[0].attachments[0], at(1200))
   expect city.holds(0, 0) and city.audit(at(1000)) == [Holdings { live: 3 }]
+}
+
+test "each discard and each upload of a swept piece is noted once, if that's asked for" {
+  notes_moves = each(false, true)
+  var city = small_city(notes_moves)
+  swept = city.catalog.submissions[0].attachments[0]
+  expect city.sweep_against(city.mark()).garbage == 2
+  for _ in 0..2 { city.attach(1, swept, at(1200)) }
+  city.upload(1, [0], at(1200))
+
+  moves: List<Move> = [
+    Move { piece: 0, kind: :discarded },
+    Move { piece: 0, kind: :uploaded_again },
+    Move { piece: 1, kind: :discarded },
+    Move { piece: 1, kind: :uploaded_again },
+  ]
+  expect city.take_moves() == if notes_moves { moves } else { [] }
+  expect city.take_moves().is_empty()
+}
+
+test "reattaching garbage that's still there isn't a move" {
+  var city = small_city(notes_moves: true)
+  city.attach(1, city.catalog.submissions[0].attachments[0], at(1))
+  expect city.take_moves().is_empty()
+}
+
+test "garbage is listed until it's swept" {
+  var city = small_city()
+  expect city.garbage() == [0, 1]
+  _ = city.sweep_against(city.mark())
+  expect city.garbage().is_empty()
+  city.withdraw(1, at(1200))
+  expect city.garbage() == [2]
 }
