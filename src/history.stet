@@ -46,6 +46,14 @@ pub fn History.play_until(edit self, edit city: City, end: Moment) {
 
 pub fn History.unplayed(self) -> Size { @events.size - @played }
 
+// A piece as the history knows it. Its number counts from 1 within its file.
+pub data Place { file: [u8], number: Size, node: NodeId }
+
+pub fn History.place_of(self, piece: Size) -> Place {
+  file = @files[@files.partition_point(earlier => earlier.pieces.end <= piece)]
+  Place { file: file.name, number: piece - file.pieces.first + 1, node: @homes[piece] }
+}
+
 table Verb | min_words: Size | takes_more: Bool | operands: LogLine {
   upload   | 5               | true             | "DRAFT FILE NODE..."
   attach   | 4               | false            | "DRAFT FILE"

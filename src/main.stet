@@ -50,15 +50,29 @@ fn run(edit simulation: Simulation, chosen: Options) -> u8 {
       for node in 0..outcomes.size { Console.print(report.node_row(node, outcomes)) }
     }
 
+    moves = simulation.take_moves()
+    if chosen.list and simulation.history is some(recorded) {
+      print_lines(moves, move => report.move_line(recorded, move))
+    }
+
     // The office can't plan another round, since it takes it that a node has all its live pieces.
     if lost > 0 { break }
   }
 
   Console.print("")
-  if simulation.history is some(recorded) and recorded.unplayed() > 0 {
-    Console.print(report.not_played(recorded.unplayed()))
+  if simulation.history is some(recorded) {
+    if chosen.list {
+      print_lines(simulation.city.garbage(), piece => report.left_line(recorded, piece))
+    }
+
+    if recorded.unplayed() > 0 { Console.print(report.not_played(recorded.unplayed())) }
   }
 
   Console.print(report.closing(lost))
   if lost == 0 { 0 } else { 1 }
+}
+
+// As with Console.print, output that's lost makes the runtime end the program with an error.
+fn print_lines<T>(items: [T], line_for: fn(T) -> List<u8>) {
+  io.with_stdout(add => for item in items { add(line_for(item)) }) catch _ {}
 }

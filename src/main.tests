@@ -252,6 +252,7 @@ table WrongOption | arguments: Str                       | problem: Str {
   budget          | "--budget=-1"                        | "--budget must be a number of bytes, such as 900, 64K or 2Mi"
   interval        | "--interval 0s"                      | "--interval: has to be more than 0s"
   clock_error     | "--interval 4s --clock-error 1001ms" | "--clock-error can't be more than a quarter of --interval, or filters could expire unused"
+  lone_list       | "--list"                             | "--list needs --history"
   too_long        | "--rounds 7000000"                   | "--rounds and --interval make a run that's longer than 18,000 years"
 }
 
@@ -278,7 +279,15 @@ test "a wrong option is refused before any work" with scenarios {
 }
 
 test "a lost piece ends the run with that round, and the exit code is 1" {
-  chosen = Options { nodes: 2, submissions: 300, activity: 0, rounds: 3, by_node: false }
+  chosen = Options {
+    nodes: 2,
+    submissions: 300,
+    activity: 0,
+    rounds: 3,
+    by_node: false,
+    list: false,
+  }
+
   var simulation = Simulation(chosen.scenario())
   victim = each(0, 1)
   live = simulation.city.audit(Moment.epoch())[victim].live
@@ -294,7 +303,15 @@ test "a lost piece ends the run with that round, and the exit code is 1" {
 test "a single lost piece is enough to fail the run" {
   var losses = Set<Int>()
   for seed in 0..20 {
-    chosen = Options { nodes: 2, submissions: 1, activity: 0, seed: u64(seed), by_node: false }
+    chosen = Options {
+      nodes: 2,
+      submissions: 1,
+      activity: 0,
+      seed: u64(seed),
+      by_node: false,
+      list: false,
+    }
+
     var simulation = Simulation(chosen.scenario())
     live = simulation.city.audit(Moment.epoch())[1].live
     sabotage(edit simulation, 1)
@@ -390,5 +407,185 @@ test "a made-up city's options are refused with a history, even at their default
     stderr = "bloomsweep: {option} can't be used with --history (see --help)\n"
     expect run_command("--history history.txt {option} {value}")
       == CommandResult { exit_code: 2, stderr }
+  })
+}
+
+test "the list follows a shared file, and one that's swept and then reused" with scenarios {
+  with_tool(() => {
+    arguments = "--history history.txt --nodes 3 --rounds 3 --faults 0 --list"
+    history = """
+      # Ann and Bob share a plan. Cy withdraws, and Di later reuses his photo.
+      0s   upload ann plan.pdf 0 2 2
+      1h   upload cy photo.jpg 2 1
+      2h   upload cy letter.txt 0
+      3h   attach bob plan.pdf
+      4h   withdraw ann
+      5h   withdraw cy
+
+      2d20h  withdraw bob
+      3d1h   attach di photo.jpg
+      3d2h   publish di
+
+      """
+    write_file("history.txt", history)
+    stdout = """
+      Start: 6 pieces on 3 nodes, 3 of them garbage.
+      Budget: 200,000 bytes a round.
+
+      round            live  bytes sent   discarded     garbage      missed  filters
+      1                   3         153           3           0           0  3 sent, 3 accepted
+        discarded: photo.jpg piece 1, node 2
+        discarded: photo.jpg piece 2, node 1
+        discarded: letter.txt piece 1, node 0
+      2                   0           0           0           3           0  0 sent
+      3                   2         150           3           0           0  3 sent, 3 accepted
+        discarded: plan.pdf piece 1, node 0
+        discarded: plan.pdf piece 2, node 2
+        discarded: plan.pdf piece 3, node 2
+        uploaded again: photo.jpg piece 1, node 2
+        uploaded again: photo.jpg piece 2, node 1
+
+      No live piece was discarded.
+
+      """
+    expect run_command(arguments) == CommandResult { stdout }
+  })
+}
+
+test "a piece's lines go as they happened, after the nodes' rows" with scenarios {
+  with_tool(() => {
+    arguments = "--history - --nodes 2 --rounds 2 --faults 0 --clock-error 0s --by-node --list"
+    input = [
+      "0s upload a zebra 1 0",
+      "0s\tupload\ta\tapple\t0",
+      "0s upload a a 1",
+      "0s withdraw a",
+      "  # Reattached as marking begins, and withdrawn at once.",
+      "24h attach b apple",
+      "24h withdraw b",
+      "44h attach c zebra",
+      "44h attach c zebra",
+    ].join("\r\n")
+    stdout = """
+      Start: 4 pieces on 2 nodes, 4 of them garbage.
+      Budget: 200,000 bytes a round.
+
+      round            live  bytes sent   discarded     garbage      missed  filters
+      1                   2         100           3           1           0  2 sent, 2 accepted
+        node 0            1          50           1           1           0  1 sent, 1 accepted
+        node 1            1          50           2           0           0  1 sent, 1 accepted
+        discarded: zebra piece 1, node 1
+        uploaded again: zebra piece 1, node 1
+        discarded: zebra piece 2, node 0
+        uploaded again: zebra piece 2, node 0
+        discarded: a piece 1, node 1
+      2                   2          51           1           0           0  1 sent, 1 accepted
+        node 0            1          51           1           0           0  1 sent, 1 accepted
+        node 1            1           0           0           0           0  0 sent
+        discarded: apple piece 1, node 0
+
+      No live piece was discarded.
+
+      """
+    expect run_command(arguments, input: input) == CommandResult { stdout }
+  })
+}
+
+test "a recent upload waits a round, and what's left comes before what isn't played"
+    with scenarios {
+  with_tool(() => {
+    arguments = "--history history.txt --nodes 1 --rounds 2 --faults 0 --clock-error 1h --list"
+    history = """
+      22h59m59s upload a early 0
+      23h upload a late 0
+      23h withdraw a
+      2d23h59m59s upload b last 0
+      2d23h59m59s withdraw b
+      3d upload c never 0
+
+      """
+    write_file("history.txt", history)
+    stdout = """
+      Start: 2 pieces on 1 node, 2 of them garbage.
+      Budget: 200,000 bytes a round.
+
+      round            live  bytes sent   discarded     garbage      missed  filters
+      1                   0          50           1           1           1  1 sent, 1 accepted
+        discarded: early piece 1, node 0
+      2                   0          50           1           1           0  1 sent, 1 accepted
+        discarded: late piece 1, node 0
+
+      Left: last piece 1, node 0
+      Not played: 1 event after the last round.
+      No live piece was discarded.
+
+      """
+    expect run_command(arguments) == CommandResult { stdout }
+  })
+}
+
+test "a file that moves behind marking's back is spared" with scenarios {
+  with_tool(() => {
+    arguments = "--history history.txt --nodes 1 --rounds 1 --faults 0 --clock-error 6h --list"
+    history = """
+      0s upload old moved 0 0
+      0s upload old dropped 0
+      0s upload new own 0
+      # Marking has passed "new", and has yet to reach "old".
+      24h10m attach new moved
+      24h10m withdraw old
+
+      """
+    write_file("history.txt", history)
+    stdout = """
+      Start: 4 pieces on 1 node, 0 of them garbage.
+      Budget: 200,000 bytes a round.
+
+      round            live  bytes sent   discarded     garbage      missed  filters
+      1                   3          51           1           0           0  1 sent, 1 accepted
+        discarded: dropped piece 1, node 0
+
+      No live piece was discarded.
+
+      """
+    expect run_command(arguments) == CommandResult { stdout }
+  })
+}
+
+test "the list names what partial filters discard, and what they leave" with scenarios {
+  with_tool(() => {
+    arguments = "--history history.txt --nodes 1 --rounds 4 --faults 0 --budget 50 --list"
+    history = """
+      0s upload kept map 0 0 0 0 0 0 0 0 0 0 0 0
+      0s publish kept
+      0s upload gone scan 0 0 0 0 0 0 0 0 0 0
+      0s withdraw gone
+
+      """
+    write_file("history.txt", history)
+    stdout = """
+      Start: 22 pieces on 1 node, 10 of them garbage.
+      Budget: 50 bytes a round.
+
+      round            live  bytes sent   discarded     garbage      missed  filters
+      1                  12          50           2           8           8  1 sent (1 partial), 1 accepted
+        discarded: scan piece 6, node 0
+        discarded: scan piece 10, node 0
+      2                  12          50           2           6           6  1 sent (1 partial), 1 accepted
+        discarded: scan piece 5, node 0
+        discarded: scan piece 9, node 0
+      3                  12          50           0           6           6  1 sent (1 partial), 1 accepted
+      4                  12          50           2           4           4  1 sent (1 partial), 1 accepted
+        discarded: scan piece 3, node 0
+        discarded: scan piece 8, node 0
+
+      Left: scan piece 1, node 0
+      Left: scan piece 2, node 0
+      Left: scan piece 4, node 0
+      Left: scan piece 7, node 0
+      No live piece was discarded.
+
+      """
+    expect run_command(arguments) == CommandResult { stdout }
   })
 }

@@ -24,6 +24,7 @@ pub data Options {
   by_node: Bool,                 // add a row for each node
   // events to play in place of a made-up city
   history: cli.FileOrDash? = none,
+  list: Bool,  // name a history's pieces that are discarded, uploaded again or left as garbage
 }
   where simulation.has_time_to_sweep(interval, clock_error),
     "--clock-error can't be more than a quarter of --interval, or filters could expire unused",
@@ -31,7 +32,8 @@ pub data Options {
     "--rounds and --interval make a run that's longer than 18,000 years",
     history is none or submissions is none, "--submissions can't be used with --history",
     history is none or activity is none, "--activity can't be used with --history",
-    history is none or withdrawn is none, "--withdrawn can't be used with --history"
+    history is none or withdrawn is none, "--withdrawn can't be used with --history",
+    history is not none or not list, "--list needs --history"
 
 pub Options is cli.Cli {
   withdrawn as "--withdrawn PERCENT"
@@ -65,5 +67,6 @@ pub fn Options.scenario(self) -> Scenario {
     clock_error: @clock_error,
     faults: @faults,
     seed: @seed,
+    notes_moves: @list,
   }
 }

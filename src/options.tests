@@ -10,6 +10,7 @@ test "every option reaches the scenario" {
     faults: 9,
     seed: 10,
     by_node: false,
+    list: false,
   }
 
   expect chosen.scenario() == Scenario {

@@ -1,6 +1,7 @@
 // Words the results. The columns' widths depend only on the number of nodes, so that each round can
 // be printed as it ends.
-import ./city { Holdings }
+import ./city { Holdings, Move }
+import ./history { History }
 import ./message { Round }
 import ./node { Verdict }
 import ./simulation { Outcome }
@@ -28,6 +29,18 @@ pub fn node_row(node: Size, outcomes: [Outcome]) -> Text {
   summed_row(padded_label(node_label(node), outcomes.size), [outcomes[node]])
 }
 
+// The list's lines are bytes, since a file's name needn't be UTF-8.
+pub fn move_line(history: History, move: Move) -> List<u8> {
+  label = match move.kind {
+    :discarded => "  discarded"
+    :uploaded_again => "  uploaded again"
+  }
+
+  piece_line(label, history, move.piece)
+}
+
+pub fn left_line(history: History, piece: Size) -> List<u8> { piece_line("Left", history, piece) }
+
 pub fn not_played(events: Size) -> Text {
   "Not played: {counted(events, "event")} after the last round."
 }
@@ -38,6 +51,11 @@ pub fn closing(lost: Size) -> Text {
   } else {
     "Failed: {counted(lost, "live piece")} discarded."
   }
+}
+
+fn piece_line(label: Str, history: History, piece: Size) -> List<u8> {
+  place = history.place_of(piece)
+  concat([label, ": ", place.file, " piece {place.number}, node {place.node}\n"])
 }
 
 fn summed_row(label: Str, outcomes: [Outcome]) -> Text {

@@ -5,7 +5,7 @@
 //   second half     slack, so that a sweep ends before its list expires, even on a fast clock
 import random { Rng }
 import ./catalog { SubmissionId }
-import ./city { City, ClockError, Holdings, NodeCount }
+import ./city { City, ClockError, Holdings, Move, NodeCount }
 import ./history { History }
 import ./marking { Marking }
 import ./message { Round }
@@ -29,6 +29,7 @@ pub data Scenario {
   clock_error: ClockError,
   faults: Percent,
   seed: u64,
+  notes_moves: Bool = false,
 }
 
 // A list expires early by the clock error, and a fast clock takes as much again off the slack.
@@ -70,7 +71,7 @@ pub fn Simulation.new(scenario: Scenario, take history: History? = none) -> Simu
   claim result.is_between_rounds()
   claim result.scenario == scenario
 
-  var city = City(scenario.nodes, scenario.clock_error)
+  var city = City(scenario.nodes, scenario.clock_error, scenario.notes_moves)
   var residents = Residents(random.stream(scenario.seed, 0), scenario.withdrawn)
   if edit history is some(recorded) {
     recorded.play_until(edit city, Moment.epoch() + scenario.interval)
@@ -137,6 +138,8 @@ pub fn Simulation.run_round(edit self) -> List<Outcome> {
   for node, holdings in @city.audit(plan.began) { outcomes[node].holdings = holdings }
   outcomes
 }
+
+pub fn Simulation.take_moves(edit self) -> List<Move> { @city.take_moves() }
 
 fn Simulation.mark(edit self, plan: Plan) -> Marking {
   claim is_marked_or_recent(@city, result, plan) and result.untraced == 0
