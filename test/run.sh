@@ -4,7 +4,7 @@ set -eu
 
 fail() {
   echo "$1"
-  cat out
+  head -n 4000 out
   exit 1
 }
 
@@ -61,3 +61,36 @@ sweep 72057594037927936 2
 sweep 200000 3 --interval 1us --clock-error 0s
 sweep 200000 2 --interval 40000000h --clock-error 10000000h
 sweep 100 5000 --nodes 2 --submissions 0 --activity 1
+
+# A million events over ten days. Each draft uploads a file, attaches one from long before, gets
+# another upload, and is then withdrawn, unless it's one of the third that are published.
+awk 'BEGIN {
+  for (i = 0; i < 250000; i++) {
+    time = i * 3456 "ms"
+    print time, "upload", "draft" i, "plan" i, i % 8, i % 5, i % 3
+    print time, "attach", "draft" i, "plan" int(i / 2)
+    print time, "upload", "draft" i, "photo" i, i % 7, 7
+    print time, (i % 3 ? "withdraw" : "publish"), "draft" i
+  }
+}' > history
+began=$(date +%s)
+sweep 200000 8 --history history --list
+[ $(($(date +%s) - began)) -lt 60 ] || fail "a million events took a minute"
+grep -qx 'Not played: 100,000 events after the last round.' out || fail "the tenth day was played"
+
+# The list accounts for every discard, for the garbage, and for all 1,125,000 pieces of nine days.
+discarded=$(grep -c '^  discarded: ' out)
+again=$(grep -c '^  uploaded again: ' out)
+left=$(grep -c '^Left: ' out)
+awk -v discarded="$discarded" -v again="$again" -v left="$left" '
+  { sum += $4 }
+  END { exit !(sum == discarded && $5 == left && $2 + $5 == 1125000 - discarded + again) }
+' rows || fail "the list doesn't add up to the table"
+
+# Without the list, and from a pipe, the rest of the report is the same.
+grep -v -e '^  discarded: ' -e '^  uploaded again: ' -e '^Left: ' out > unlisted
+cat history | "$PROGRAM" --history - | cmp -s - unlisted || fail "--list changed the report"
+
+# A name that isn't UTF-8 is listed as it was written.
+printf '0s upload a caf\351 0\n0s withdraw a\n' | "$PROGRAM" --history - --rounds 0 --list > out
+[ "$(sed -n 6p out)" = "$(printf 'Left: caf\351 piece 1, node 0')" ] || fail "a name was changed"
