@@ -28,10 +28,20 @@ pub type History {
   homes: List<NodeId> = [],  // for each piece id
   played: Size = 0,          // how many of the events have happened
 } where played <= events.size
+  claim every at in 1..@events.size { @events[at - 1].time <= @events[at].time }
 
 // Plays the events that come before `end`, in a city that only this history has filled.
 pub fn History.play_until(edit self, edit city: City, end: Moment) {
+  claim @has_reached(end)
+  claim every since: Moment {
+    if (old self).has_reached(since) { @has_reached(since) and city.follows(old city, since) }
+  }
+
   while @events.get(@played) is some(event) and event.moment() < end {
+    invariant every since: Moment {
+      if (old self).has_reached(since) { @has_reached(since) and city.follows(old city, since) }
+    }
+
     if event.draft == city.catalog.submissions.size { _ = city.open_draft() }
     match event.action {
       :upload(pieces) => city.upload(event.draft, @homes[pieces.first..pieces.end], event.moment())
@@ -42,6 +52,11 @@ pub fn History.play_until(edit self, edit city: City, end: Moment) {
 
     @played += 1
   }
+}
+
+// Whether every event from before `time` has been played.
+pub spec fn History.has_reached(self, time: Moment) -> Bool {
+  if @events.get(@played) is some(next) { next.moment() >= time } else { true }
 }
 
 pub fn History.unplayed(self) -> Size { @events.size - @played }

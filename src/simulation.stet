@@ -131,6 +131,7 @@ pub fn Simulation.run_round(edit self) -> List<Outcome> {
   for tick in 2 * ticks_per_phase..ticks_per_round {
     invariant spares_recent(old @city, @city, plan)
     invariant has_no_lists(@city)
+    invariant @has_reached(if tick == ticks_per_round { plan.next_begins } else { plan.began })
 
     @pass_tick(plan, tick)
   }
@@ -142,6 +143,8 @@ pub fn Simulation.run_round(edit self) -> List<Outcome> {
 pub fn Simulation.take_moves(edit self) -> List<Move> { @city.take_moves() }
 
 fn Simulation.mark(edit self, plan: Plan) -> Marking {
+  proved require @has_reached(plan.began)
+  claim @has_reached(plan.began)
   claim is_marked_or_recent(@city, result, plan) and result.untraced == 0
   claim @city.follows(old @city, plan.began)
 
@@ -183,6 +186,8 @@ fn Simulation.send(edit self, plan: Plan, marking: Marking, edit outcomes: [Outc
 
 fn Simulation.sweep(edit self, plan: Plan, edit outcomes: [Outcome]) {
   proved require plan.clock_error == @city.clock_error and has_safe_lists(@city, plan)
+  proved require @has_reached(plan.began)
+  claim @has_reached(plan.began)
   claim has_no_lists(@city)
   claim spares_recent(old @city, @city, plan)
 
@@ -236,6 +241,8 @@ fn Simulation.deliver(edit self, deliveries: [Delivery], time: Moment, edit outc
 // Moves the clocks, and then plays the tick's part of the history. With no history, the tick's
 // share of the round's residents visit at even intervals.
 fn Simulation.pass_tick(edit self, plan: Plan, tick: Size) {
+  proved require @has_reached(plan.began)
+  claim @has_reached(if tick == ticks_per_round - 1 { plan.next_begins } else { plan.began })
   claim @city.follows(old @city, plan.began)
 
   for node in 0..@scenario.nodes { @city.set_clock(u32(node), @draw_clock_offset()) }
@@ -277,12 +284,17 @@ spec fn is_marked_or_recent(city: City, marking: Marking, plan: Plan) -> Bool {
   }
 }
 
-// No sweep is under way, and a message that's still in the network is too late for the next round.
+// No sweep is under way, a message that's still in the network is too late for the next round, and
+// no event is left over that would be played in that round with an earlier time.
 pub spec fn Simulation.is_between_rounds(self) -> Bool {
   next_begins = Moment.epoch() + @scenario.interval * (Int(@round) + 1)
-  has_no_lists(@city) and every late in @network.delayed {
+  @has_reached(next_begins) and has_no_lists(@city) and every late in @network.delayed {
     is_outdated_from(late.bytes, next_begins, @city.clock_error)
   }
+}
+
+spec fn Simulation.has_reached(self, time: Moment) -> Bool {
+  if @history is some(recorded) { recorded.has_reached(time) } else { true }
 }
 
 spec fn has_no_lists(city: City) -> Bool {
