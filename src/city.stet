@@ -21,6 +21,17 @@ type Site { node: Node, clock_offset: Duration = 0s, moves: List<Move> = [] }
 
 fn Site.clock(self, time: Moment) -> Moment { time + @clock_offset }
 
+fn Site.note_discards(edit self, pieces: [PieceId]) {
+  claim every piece: Size {
+    times_moved(@moves, piece, :discarded)
+        == times_moved(old @moves, piece, :discarded) + pieces.count(listed => listed == u64(piece))
+      and times_moved(@moves, piece, :uploaded_again)
+        == times_moved(old @moves, piece, :uploaded_again)
+  }
+
+  for piece in pieces { @moves.push(Move { piece: Int(piece), kind: :discarded }) }
+}
+
 pub type City {
   pub readonly catalog: Catalog = Catalog(),
   pub readonly clock_error: ClockError,  // the most that a node's clock differs from the office's
@@ -40,6 +51,16 @@ pub type City {
   // Each node is in its own place, and its clock is within the stated error.
   claim every id, site in @sites {
     site.node.id == id and -@clock_error <= site.clock_offset <= @clock_error
+  }
+
+  // Each time a piece leaves a node or comes back, exactly one move is noted, and at no other time.
+  // `attach_and_store` is only ever the second half of `upload` or `attach`, which this covers.
+  claim every method except [attach_and_store, take_moves] {
+    @notes_moves == old @notes_moves
+      and @sites.size == (old @sites).size
+      and if @notes_moves {
+        every id, site in @sites { site.has_noted((old @sites)[id], (old @catalog).homes.size) }
+      }
   }
 
 // What a node holds. Garbage is `missed` if it dates from before a round, and otherwise `fresh`.
@@ -91,6 +112,18 @@ pub fn City.attach(edit self, draft: SubmissionId, attachment: Attachment, time:
 
   if @notes_moves {
     for piece in attachment.first..attachment.end {
+      invariant every id, site in @sites {
+        before = (old @sites)[id]
+        identical(site, Site { ..before, moves: site.moves }) and every other: Size {
+          is_back = attachment.first <= other < piece
+            and @catalog.homes.get(other) == site.node.id
+            and not site.node.pieces.has(u64(other))
+          times_moved(site.moves, other, :discarded) == times_moved(before.moves, other, :discarded)
+            and times_moved(site.moves, other, :uploaded_again)
+              == times_moved(before.moves, other, :uploaded_again) + if is_back { 1 } else { 0 }
+        }
+      }
+
       edit site = @sites[@catalog.homes[piece]]
       if not site.node.pieces.has(u64(piece)) {
         site.moves.push(Move { piece, kind: :uploaded_again })
@@ -108,9 +141,16 @@ fn City.attach_and_store(edit self, draft: SubmissionId, attachment: Attachment,
   }
 
   claim @follows(old self, time)
+  claim every id, site in @sites {
+    site.has_stored((old @sites)[id], @catalog, attachment.first, attachment.end)
+  }
 
   @catalog.attach(draft, attachment)
   for piece in attachment.first..attachment.end {
+    invariant every id, site in @sites {
+      site.has_stored((old @sites)[id], @catalog, attachment.first, piece)
+    }
+
     invariant every other: Size {
       if attachment.first <= other < piece {
         @stored_at(other) == @clock(@catalog.homes[other], time)
@@ -200,14 +240,13 @@ pub fn City.sweep(edit self, steps_left: Size, time: Moment) -> List<Discards> {
   parallel.map_parts(edit @sites, one_each, (at, edit part) => {
     invariant every id in at..@sites.size { identical(@sites[id], (old @sites)[id]) }
     invariant every id in 0..at { @sites[id].has_swept((old @sites)[id], steps_left, time) }
+    invariant if @notes_moves {
+      every id in 0..at { @sites[id].has_noted((old @sites)[id], @catalog.homes.size) }
+    }
 
     edit site = part[0]
     discarded = site.node.sweep(site.node.unswept.ceil_div(steps_left), site.clock(time))
-    if @notes_moves {
-      for piece in discarded {
-        site.moves.push(Move { piece: Int(piece), kind: :discarded })
-      }
-    }
+    if @notes_moves { site.note_discards(discarded) }
 
     lost = discarded.count(piece => @usage[Int(piece)] is :live(_))
     Discards { garbage: discarded.size - lost, lost }
@@ -216,6 +255,18 @@ pub fn City.sweep(edit self, steps_left: Size, time: Moment) -> List<Discards> {
 
 // Returns the moves that have been noted since the last call, by piece and then as they happened.
 pub fn City.take_moves(edit self) -> List<Move> {
+  claim every piece: Size {
+    every kind: MoveKind {
+      times_moved(result, piece, kind)
+        == (old @sites).sum(site => times_moved(site.moves, piece, kind))
+    }
+  }
+
+  claim every at in 1..result.size { result[at - 1].piece <= result[at].piece }
+  claim every id, site in @sites {
+    site.moves.is_empty() and identical(site.node, (old @sites)[id].node)
+  }
+
   var moves = List<Move>()
   for edit site in @sites { moves.append(replace(edit site.moves, [])) }
   moves.sort_by_int(move => move.piece)
@@ -224,6 +275,12 @@ pub fn City.take_moves(edit self) -> List<Move> {
 
 // Lists the pieces that are still on their nodes though nothing needs them, in order.
 pub fn City.garbage(self) -> List<Size> {
+  claim every piece: Size {
+    result.has(piece) == (@stored_at(piece) is not none and not @catalog.is_live(piece))
+  }
+
+  claim every at in 1..result.size { result[at - 1] < result[at] }
+
   var garbage = List<Size>()
   for piece, home in @catalog.homes {
     if @usage[piece] is :orphaned(_) and @holds(home, u64(piece)) { garbage.push(piece) }
@@ -291,6 +348,15 @@ pub spec fn City.is_condemned(self, piece: Size, time: Moment) -> Bool {
   may_discard(@keep_list(home), u64(piece), stored, @clock(home, time))
 }
 
+// Whether the site has gained those of the pieces from `first` to `end` that belong on it.
+spec fn Site.has_stored(self, before: Site, catalog: Catalog, first: Size, end: Size) -> Bool {
+  @moves == before.moves and every piece: Size {
+    @node.pieces.has(u64(piece))
+      == (before.node.pieces.has(u64(piece))
+        or (first <= piece < end and catalog.homes.get(piece) == @node.id))
+  }
+}
+
 spec fn Site.has_swept(self, before: Site, steps_left: Size, time: Moment) -> Bool {
   @node.id == before.node.id
     and @clock_offset == before.clock_offset
@@ -300,6 +366,22 @@ spec fn Site.has_swept(self, before: Site, steps_left: Size, time: Moment) -> Bo
         or (before.node.pieces.get(piece) is some(stored)
           and may_discard(before.node.keep_list, piece, stored, before.clock(time)))
     }
+}
+
+// The pieces below `uploaded` had been uploaded before, so they're the ones that can come back.
+spec fn Site.has_noted(self, before: Site, uploaded: Size) -> Bool {
+  every piece: Size {
+    (had, has) = (before.node.pieces.has(u64(piece)), @node.pieces.has(u64(piece)))
+    times_moved(@moves, piece, :discarded)
+        == times_moved(before.moves, piece, :discarded) + if had and not has { 1 } else { 0 }
+      and times_moved(@moves, piece, :uploaded_again)
+        == times_moved(before.moves, piece, :uploaded_again)
+          + if piece < uploaded and has and not had { 1 } else { 0 }
+  }
+}
+
+spec fn times_moved(moves: [Move], piece: Size, kind: MoveKind) -> Int {
+  moves.count(move => move.piece == piece and move.kind == kind)
 }
 
 // What residents may do from `since` on. Above all, a piece that they attach is stored anew.

@@ -77,6 +77,11 @@ pub fn Node.sweep(edit self, count: Size, clock: Moment) -> List<PieceId> {
   }
 
   claim every piece, _ in @pieces { (old @pieces).has(piece) }
+  claim every piece: PieceId {
+    has_left = (old @pieces).has(piece) and not @pieces.has(piece)
+    result.count(listed => listed == piece) == if has_left { 1 } else { 0 }
+  }
+
   claim if count >= old @unswept { @keep_list is none }
 
   var discarded = List<PieceId>()
