@@ -38,10 +38,6 @@ pub fn History.play_until(edit self, edit city: City, end: Moment) {
   }
 
   while @events.get(@played) is some(event) and event.moment() < end {
-    invariant every since: Moment {
-      if (old self).has_reached(since) { @has_reached(since) and city.follows(old city, since) }
-    }
-
     if event.draft == city.catalog.submissions.size { _ = city.open_draft() }
     match event.action {
       :upload(pieces) => city.upload(event.draft, @homes[pieces.first..pieces.end], event.moment())

@@ -154,6 +154,7 @@ fn Simulation.mark(edit self, plan: Plan) -> Marking {
 
   var marking = Marking(@city.catalog)
   for tick in 0..ticks_per_phase {
+    // This is why residents can race with marking: what they attach behind it becomes recent.
     invariant is_marked_or_recent(@city, marking, plan)
     invariant marking.untraced <= share * (ticks_per_phase - tick)
 
