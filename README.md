@@ -37,16 +37,62 @@ including late ones from the round before.
     tmp/bloomsweep --faults 100                       # no filter arrives properly
     tmp/bloomsweep --help
 
-The city is made up from `--seed`, and the same options always give the same report. No files are
-read or written. The exit code is 2 for a wrong option, and 1 if a live piece was discarded, which
-would be a bug. A city that's too large for memory ends the run with 102. With 19 million pieces on
-eight nodes and four cores, making the city takes about 4 seconds and 1.4 GB, and a round about half
-a second. The message format is at the top of src/message.stet.
+The city is made up from `--seed`, unless there's a history, and the same options and history always
+give the same report. No other file is read, and none is written. The exit code is 2 for a wrong
+option or a bad or unreadable history, and 1 if a live piece was discarded, which would be a bug. A
+city that's too large for memory ends the run with 102. With 19 million pieces on eight nodes and
+four cores, making the city takes about 4 seconds and 1.4 GB, and a round about half a second. The
+message format is at the top of src/message.stet.
+
+## Playing a history
+
+`--history FILE` reads what residents do from a file, or from standard input for `-`. It takes the
+place of `--submissions`, `--activity` and `--withdrawn`. Each line is a time and an event:
+
+| Event | What it does |
+|-|-|
+| `upload DRAFT FILE NODE...` | Attaches a new file, with a piece on each node named. Nodes count from 0, and may repeat. |
+| `attach DRAFT FILE` | Reattaches any earlier file. Its swept pieces are uploaded again. |
+| `publish DRAFT`, `withdraw DRAFT` | Closes a draft, which its first `upload` or `attach` opened. |
+
+A name is any word, and spaces or tabs separate words. Blank lines are skipped, as are those whose
+first word begins with `#`. A time is written as for `--interval`, counts from the start by the
+office's clock, and can't be before the previous one. Round n has the events from n intervals up to,
+but not including, n + 1. Earlier ones make the city that `Start:` describes, and any after the last
+round are only counted. The whole history is checked first, and its first bad line is reported.
+
+`--list` names each piece that a round discards or that's uploaded again, and then the garbage
+that's left. Its lines go by the files' order of upload, then by piece, then as they happened.
+
+    $ cat history.txt
+    0s  upload ann plan.pdf 0 2
+    1h  withdraw ann
+    40h attach bob plan.pdf
+    41h withdraw bob
+    9d  attach cy plan.pdf
+    $ tmp/bloomsweep --history history.txt --rounds 1 --faults 0 --list
+    Start: 2 pieces on 8 nodes, 2 of them garbage.
+    Budget: 200,000 bytes a round.
+
+    round            live  bytes sent   discarded     garbage      missed  filters
+    1                   0         100           2           2           0  2 sent, 2 accepted
+      discarded: plan.pdf piece 1, node 0
+      uploaded again: plan.pdf piece 1, node 0
+      discarded: plan.pdf piece 2, node 2
+      uploaded again: plan.pdf piece 2, node 2
+
+    Left: plan.pdf piece 1, node 0
+    Left: plan.pdf piece 2, node 2
+    Not played: 1 event after the last round.
+    No live piece was discarded.
+
+A million events with files of a few pieces take about 2 seconds and 160 MB. The time grows with the
+pieces that are attached, so reattaching a file of 1,000 pieces a million times takes 9 seconds.
 
 ## What's proved
 
-These hold for the whole simulation, from `main` down, with any options. The claims are on `City` in
-src/city.stet and on `Simulation.run_round` in src/simulation.stet.
+These hold for the whole simulation, from `main` down, with any options and any history. The
+claims are on `City` in src/city.stet and on `Simulation.run_round` in src/simulation.stet.
 
 - No live piece is discarded, however small the filter and whatever part it covers. Every piece of a
   published submission or an open draft is on its node after each upload, delivery and step of a
@@ -58,9 +104,14 @@ src/city.stet and on `Simulation.run_round` in src/simulation.stet.
 - The messages that are sent in a round together never exceed the budget.
 - The counts of live pieces and of garbage that a round gives for each node are true of what that
   node holds, judged by the catalog.
+- When the city is asked to note moves, as `--list` does, it notes exactly one each time a piece
+  leaves a node or comes back, and none otherwise. It hands each over once, in order of piece.
+- The pieces that the city gives for `Left` are just those that are on their nodes and aren't live,
+  once each and in order.
 
 They rest on these, which are proved too:
 
+- A history's events are in order of time, and none is played in a round that began after it.
 - Attaching a piece stores it anew, at the time that its node's clock shows, and no clock is ever
   further out than the stated error. If the piece has been swept, the resident uploads it again.
 - When marking ends, every live piece is either marked or recent. A node's filter keeps all of its
@@ -92,6 +143,11 @@ out a panic, and nowhere do they rule out running out of memory.
   active while the nodes sweep, and the network mishandles its share of the messages.
 - That the options reach the simulation, and that the report adds up and prints its numbers
   properly. The `bytes sent`, `discarded`, `missed` and `filters` columns are only tested.
+- That a history's lines become the right drafts, files and events, that bad ones are refused, and
+  that each event is played in its place among the steps of marking and sweeping.
+- That the list prints the moves and the garbage that the city gives: in the right round, under the
+  right names, and with a piece's moves in the order they happened. Generated histories are also
+  checked against a plain model, in src/history_model.tests.
 - Every run also checks each discarded piece against reference counts that the office and the nodes
   never see. Those counts are proved to agree with the catalog. That a loss would be counted,
   reported and end the run with 1 is tested, by slipping a node a forged list.
