@@ -7,7 +7,7 @@ None.
 1. No piece of a published submission or an open draft is discarded, however small the filter, and
    whatever part of its node it covers.
 2. A piece that was uploaded or reattached after marking began is spared in that round, as long as
-   the node's clock is within the stated error.
+   the node's clock is within the stated error. Reopening a draft reattaches all of its pieces.
 3. A damaged filter deletes nothing, even if the damage is to where it says what it covers. Nor does
    one that was meant for another node.
 4. An outdated filter deletes nothing.
@@ -18,6 +18,7 @@ None.
 9. These rules hold for any history, just as for a made-up city.
 10. The list is true and complete. Each time a piece leaves a node or comes back, that round has
     exactly one line for it, and `Left` names just the garbage that's really there.
+11. A reopened draft has exactly the files that it had when it was withdrawn.
 
 ## Other rules
 - An open draft's attachments are live.
@@ -31,8 +32,12 @@ None.
   than a quarter of the interval is refused, since a filter could then expire before it's used.
 - Garbage that was uploaded or reattached within twice the clock error before marking began may be
   spared until the next round.
-- Only a draft can be withdrawn, and that's final. Its attachments can still be attached to another
-  draft, and the resident can always upload again any pieces that have been swept by then.
+- Only an open draft can be withdrawn, and only a history's `reopen` brings it back, however much
+  later. Its attachments can still be attached to another draft, and the resident can always upload
+  again any pieces that have been swept by then.
+- A withdrawn draft's pieces are swept like any garbage, though it may be reopened. Reopening it has
+  those that are gone uploaded again, and spares all of them for the rest of that round, even if
+  it's withdrawn again.
 - A filter is partial exactly when its table has fewer bits than its node has marked pieces. Any
   other filter covers the whole node.
 - A partial filter covers the share of its node that leaves about one bit for each marked piece.
