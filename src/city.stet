@@ -13,6 +13,10 @@ pub type ClockError = Duration where it >= 0s, "can't be negative"
 // the office nor a node ever reads it.
 type Usage = live(holders: Size) | orphaned(since: Moment)
 
+fn Usage.with_holder(self) -> Usage {
+  if self is :live(holders) { :live(holders + 1) } else { :live(1) }
+}
+
 // A piece left its node, or came back to it. Its first upload isn't a move.
 pub data Move { piece: Size, kind: MoveKind }
 pub type MoveKind = discarded | uploaded_again
@@ -54,8 +58,8 @@ pub type City {
   }
 
   // Each time a piece leaves a node or comes back, exactly one move is noted, and at no other time.
-  // `attach_and_store` is only ever the second half of `upload` or `attach`, which this covers.
-  claim every method except [attach_and_store, take_moves] {
+  // `store` is only ever a part of `upload` or `store_again`, which this covers.
+  claim every method except [store, take_moves] {
     @notes_moves == old @notes_moves
       and @sites.size == (old @sites).size
       and if @notes_moves {
@@ -99,7 +103,9 @@ pub fn City.upload(edit self, draft: SubmissionId, homes: [NodeId], time: Moment
 
   attachment = @catalog.register(homes)
   @usage.grow_to(attachment.end, :orphaned(time))
-  @attach_and_store(draft, attachment, time)
+  @store(attachment, time)
+  @catalog.attach(draft, attachment)
+  add_holder(edit @usage, attachment)
 }
 
 // Attaches a file that was uploaded earlier. Any pieces that have been swept are uploaded again.
@@ -109,6 +115,15 @@ pub fn City.attach(edit self, draft: SubmissionId, attachment: Attachment, time:
   }
 
   claim @follows(old self, time)
+
+  @store_again(attachment, time)
+  @catalog.attach(draft, attachment)
+  add_holder(edit @usage, attachment)
+}
+
+// Stores an earlier file anew, and notes those of its pieces that had to be uploaded again.
+fn City.store_again(edit self, attachment: Attachment, time: Moment) {
+  claim @has_stored_anew(old self, attachment.first, attachment.end, time)
 
   if @notes_moves {
     for piece in attachment.first..attachment.end {
@@ -131,44 +146,33 @@ pub fn City.attach(edit self, draft: SubmissionId, attachment: Attachment, time:
     }
   }
 
-  @attach_and_store(draft, attachment, time)
+  @store(attachment, time)
 }
 
 // Every way of attaching comes through here, since marking relies on the pieces being stored anew.
-fn City.attach_and_store(edit self, draft: SubmissionId, attachment: Attachment, time: Moment) {
-  claim every piece in attachment.first..attachment.end {
-    @stored_at(piece) == @clock(@catalog.homes[piece], time)
-  }
-
-  claim @follows(old self, time)
+fn City.store(edit self, attachment: Attachment, time: Moment) {
+  claim @has_stored_anew(old self, attachment.first, attachment.end, time)
   claim every id, site in @sites {
     site.has_stored((old @sites)[id], @catalog, attachment.first, attachment.end)
   }
 
-  @catalog.attach(draft, attachment)
   for piece in attachment.first..attachment.end {
+    invariant @has_stored_anew(old self, attachment.first, piece, time)
     invariant every id, site in @sites {
       site.has_stored((old @sites)[id], @catalog, attachment.first, piece)
     }
 
-    invariant every other: Size {
-      if attachment.first <= other < piece {
-        @stored_at(other) == @clock(@catalog.homes[other], time)
-      } else {
-        @stored_at(other) == (old self).stored_at(other)
-      }
-    }
-
-    invariant every other, usage in @usage {
-      usage.counts(
-        (old @catalog).holders(other) + if attachment.first <= other < piece { 1 } else { 0 }
-      )
-    }
-
     edit site = @sites[@catalog.homes[piece]]
     site.node.store(u64(piece), site.clock(time))
-    @usage[piece] = if @usage[piece] is :live(holders) { :live(holders + 1) } else { :live(1) }
   }
+}
+
+fn add_holder(edit usage: [Usage], attachment: Attachment) {
+  claim every piece, before in old usage {
+    usage[piece] == if attachment.has(piece) { before.with_holder() } else { before }
+  }
+
+  for piece in attachment.first..attachment.end { usage[piece] = usage[piece].with_holder() }
 }
 
 pub fn City.publish(edit self, draft: SubmissionId) {
@@ -346,6 +350,19 @@ pub spec fn City.is_condemned(self, piece: Size, time: Moment) -> Bool {
   stored = @stored_at(piece) else return false
   home = @catalog.homes[piece]
   may_discard(@keep_list(home), u64(piece), stored, @clock(home, time))
+}
+
+// Whether the pieces from `first` to `end` were stored at the office's time `time`, and no others.
+spec fn City.has_stored_anew(self, earlier: City, first: Size, end: Size, time: Moment) -> Bool {
+  every piece: Size {
+    if first <= piece < end {
+      piece < @catalog.homes.size
+        and @catalog.homes[piece] < @sites.size
+        and @stored_at(piece) == @clock(@catalog.homes[piece], time)
+    } else {
+      @stored_at(piece) == earlier.stored_at(piece)
+    }
+  }
 }
 
 // Whether the site has gained those of the pieces from `first` to `end` that belong on it.
