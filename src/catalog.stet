@@ -12,7 +12,8 @@ pub table Status | is_live: Bool {
   withdrawn      | false
 }
 
-// A withdrawn draft keeps its list of attachments, so that a resident can attach one elsewhere.
+// A withdrawn draft keeps its list of attachments, so that it can be reopened, or a resident can
+// attach one elsewhere.
 pub data Submission { status: Status, attachments: List<Attachment> }
 
 pub type Catalog {
@@ -24,8 +25,9 @@ pub type Catalog {
     every attachment in submission.attachments { attachment.end <= @homes.size }
   }
 
-  // No submission is forgotten or loses an attachment, and only an open draft ever changes.
-  claim every method {
+  // No submission is forgotten or loses an attachment, and only an open draft ever changes. The one
+  // exception is `reopen`, which claims that it only changes a withdrawn draft's status.
+  claim every method except [reopen] {
     every id, before in old @submissions {
       @submissions.get(id) is some(after)
         and before.attachments.is_prefix_of(after.attachments)
@@ -80,7 +82,6 @@ pub fn Catalog.publish(edit self, draft: SubmissionId) {
   @submissions[draft].status = :published
 }
 
-// This is final. If a withdrawn draft could come back, marking might already have passed over it.
 pub fn Catalog.withdraw(edit self, draft: SubmissionId) {
   require @is_draft(draft)
   claim every piece: Size { @has_no_new_use(old self, piece) }
@@ -89,6 +90,17 @@ pub fn Catalog.withdraw(edit self, draft: SubmissionId) {
   }
 
   @submissions[draft].status = :withdrawn
+}
+
+// Marking may already have passed over the draft, so its pieces have to be stored anew as well.
+pub fn Catalog.reopen(edit self, draft: SubmissionId) {
+  require draft < @submissions.size and @submissions[draft].status is :withdrawn
+  claim @has_reopened(old self, draft)
+  claim every piece: Size {
+    @holders(piece) == (old self).holders(piece) + times_in(@submissions[draft].attachments, piece)
+  }
+
+  @submissions[draft].status = :draft
 }
 
 pub fn Catalog.is_draft(self, id: SubmissionId) -> Bool {
@@ -132,4 +144,20 @@ pub spec fn Catalog.has_no_new_use(self, earlier: Catalog, piece: Size) -> Bool 
     @times_attached(id, piece) == earlier.times_attached(id, piece)
       and if @needs(id, piece) { earlier.needs(id, piece) }
   }
+}
+
+// Whether the only change since `earlier` is that a withdrawn draft is open, with the same files.
+pub spec fn Catalog.has_reopened(self, earlier: Catalog, draft: SubmissionId) -> Bool {
+  @homes == earlier.homes
+    and draft < @submissions.size == earlier.submissions.size
+    and every id, after in @submissions {
+      before = earlier.submissions[id]
+      if id == draft {
+        before.status is :withdrawn
+          and after.status is :draft
+          and after.attachments == before.attachments
+      } else {
+        after == before
+      }
+    }
 }

@@ -205,6 +205,17 @@ pub fn City.withdraw(edit self, draft: SubmissionId, time: Moment) {
   }
 }
 
+// Gives a withdrawn draft back. Its files are stored anew, just as if each were reattached.
+pub fn City.reopen(edit self, draft: SubmissionId, time: Moment) {
+  claim @catalog.has_reopened(old @catalog, draft)
+  claim @follows(old self, time)
+
+  attachments = @catalog.submissions[draft].attachments
+  for attachment in attachments { @store_again(attachment, time) }
+  @catalog.reopen(draft)
+  for attachment in attachments { add_holder(edit @usage, attachment) }
+}
+
 // Returns how many pieces each node has, which is all that the office learns from the nodes.
 pub fn City.stored_counts(self) -> List<Size> { @sites.map(site => site.node.pieces.size) }
 

@@ -145,3 +145,45 @@ test "garbage is listed until it's swept" {
   city.withdraw(1, at(1200))
   expect city.garbage() == [2]
 }
+
+test "a reopened draft has the files that it had, and the draft that shares one is unchanged" {
+  var city = small_city()
+  other = city.open_draft()
+  shared_file = city.catalog.submissions[1].attachments[0]
+  city.attach(other, shared_file, at(1))
+  city.upload(other, [0], at(1))
+  city.attach(other, shared_file, at(1))
+  before = city.catalog.submissions
+  for _ in 0..3 {
+    city.withdraw(other, at(2))
+    expect city.garbage() == [0, 1, 3]
+    city.reopen(other, at(2))
+    expect city.catalog.submissions == before and city.garbage() == [0, 1]
+  }
+
+  city.withdraw(1, at(3))
+  expect city.garbage() == [0, 1]
+  city.withdraw(other, at(3))
+  expect city.garbage() == [0, 1, 2, 3]
+}
+
+test "a draft that's reopened behind marking is spared, at either limit of the clock error" {
+  var city = small_city(notes_moves: true)
+  city.set_clock(0, each(-1m, 0s, 1m))
+  bytes = city.mark()
+  city.reopen(0, plan.began)
+  if each(false, true) { city.withdraw(0, plan.began) }
+  expect city.sweep_against(bytes) == Discards {}
+  expect city.take_moves().is_empty()
+}
+
+test "a draft that's reopened halfway through its sweep gets back what's gone, and keeps the rest" {
+  var city = small_city(notes_moves: true)
+  expect city.deliver(0, city.mark(), at(1100)) == :accepted
+  expect city.sweep(2, at(1100)) == [Discards { garbage: 1 }]
+  city.reopen(0, at(1150))
+  expect city.sweep(1, at(1200)) == [Discards {}]
+  expect city.audit(at(1000)) == [Holdings { live: 3 }]
+  expect city.take_moves()
+    == [Move { piece: 1, kind: :discarded }, Move { piece: 1, kind: :uploaded_again }]
+}
