@@ -4,10 +4,11 @@
 //   TIME attach DRAFT FILE
 //   TIME publish DRAFT
 //   TIME withdraw DRAFT
+//   TIME reopen DRAFT
 //
 // Drafts and pieces are numbered as they appear, which is how the catalog will number them.
 import cli
-import ./catalog { Attachment, SubmissionId }
+import ./catalog { Attachment, Status, SubmissionId }
 import ./city { City, NodeCount }
 import ./message { NodeId }
 
@@ -15,7 +16,7 @@ type Name = List<u8>  // It's any word, so it needn't be UTF-8.
 
 data File { name: Name, pieces: Attachment }
 
-type Action = upload(Attachment) | attach(Attachment) | publish | withdraw
+type Action = upload(Attachment) | attach(Attachment) | publish | withdraw | reopen
 
 data Event { time: Duration, draft: SubmissionId, action: Action }
 
@@ -44,6 +45,7 @@ pub fn History.play_until(edit self, edit city: City, end: Moment) {
       :attach(pieces) => city.attach(event.draft, pieces, event.moment())
       :publish => city.publish(event.draft)
       :withdraw => city.withdraw(event.draft, event.moment())
+      :reopen => city.reopen(event.draft, event.moment())
     }
 
     @played += 1
@@ -70,11 +72,12 @@ table Verb | min_words: Size | takes_more: Bool | operands: LogLine {
   attach   | 4               | false            | "DRAFT FILE"
   publish  | 3               | false            | "DRAFT"
   withdraw | 3               | false            | "DRAFT"
+  reopen   | 3               | false            | "DRAFT"
 }
 
 pub data BadLine { number: Size, reason: LogLine }
 
-data Draft { id: SubmissionId, is_open: Bool = true }
+data Draft { id: SubmissionId, status: Status = :draft }
 
 // Checks a history a line at a time, so that playing it can't go wrong.
 pub type Parser {
@@ -101,6 +104,7 @@ pub fn Parser.add_line(edit self, line: [u8]) {
     :attach => :attach(@earlier_file(words[3]))
     :publish => :publish
     :withdraw => :withdraw
+    :reopen => :reopen
   }
 
   @history.events.push(Event { time, draft, action })
@@ -145,15 +149,24 @@ fn Parser.verb(self, words: [[u8]]) -> Verb {
   verb
 }
 
-// Opens or closes the draft, if the event does.
+// Opens, closes or reopens the draft, if the event does.
 fn Parser.draft(edit self, name: [u8], verb: Verb) -> SubmissionId {
-  closes = verb is :publish | :withdraw
   known = @drafts.get(name)
-  if known is none and closes { fail @bad_line("unknown draft {name.utf8_lossy()}") }
+  if known is none and verb is not :upload | :attach {
+    fail @bad_line("unknown draft {name.utf8_lossy()}")
+  }
 
   draft = known else Draft { id: @drafts.size }
-  if not draft.is_open { fail @bad_line("the draft {name.utf8_lossy()} is closed") }
-  @drafts[name] = Draft { id: draft.id, is_open: not closes }
+  status: Status = match (draft.status, verb) {
+    (:draft, :upload | :attach) | (:withdrawn, :reopen) => :draft
+    (:draft, :publish) => :published
+    (:draft, :withdraw) => :withdrawn
+    (:draft, :reopen) => fail @bad_line("the draft {name.utf8_lossy()} is already open")
+    (:published, :reopen) => fail @bad_line("the draft {name.utf8_lossy()} is published")
+    else => fail @bad_line("the draft {name.utf8_lossy()} is closed")
+  }
+
+  @drafts[name] = Draft { id: draft.id, status }
   draft.id
 }
 

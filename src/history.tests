@@ -23,6 +23,20 @@ test "drafts and pieces are numbered as they appear" {
   ]
 }
 
+test "a reopened draft keeps its number, and takes any event that an open one does" {
+  event = each("upload a h 0", "attach a g", "publish a", "withdraw a")
+  history = parse("""
+    0s upload a f 0
+    0s upload b g 0
+    1h withdraw a
+    1h reopen a
+    2h {event}
+    3h attach c f
+    """)
+  expect history.events[3] == Event { time: 1h, draft: 0, action: :reopen }
+  expect history.events.map(played => played.draft) == [0, 1, 0, 0, 0, 2]
+}
+
 test "blank lines and comments are skipped, and runs of spaces and tabs separate words" {
   expect parse("\n \t\n#0s publish a\n\t # b\n \t0s\t upload  a\tf 0 \t")
     == parse("0s upload a f 0")
@@ -62,6 +76,14 @@ table Mistake    | line: Str                  | reason: Str {
   after_withdraw | "1h attach withdrawn f"    | "the draft withdrawn is closed"
   taken_back     | "1h withdraw published"    | "the draft published is closed"
   closed_twice   | "1h withdraw withdrawn"    | "the draft withdrawn is closed"
+  late_upload    | "1h upload withdrawn g 0"  | "the draft withdrawn is closed"
+  late_publish   | "1h publish withdrawn"     | "the draft withdrawn is closed"
+  reopen_nothing | "1h reopen"                | "too few words: expected TIME reopen DRAFT"
+  reopen_a_file  | "1h reopen withdrawn f"    | "too many words: expected TIME reopen DRAFT"
+  reopen_unknown | "1h reopen f"              | "unknown draft f"
+  reopen_open    | "1h reopen open"           | "the draft open is already open"
+  reopen_final   | "1h reopen published"      | "the draft published is published"
+  reopen_earlier | "59m reopen withdrawn"     | "the time 59m is before the previous event's"
 }
 
 test "the first bad line is refused with its number and the reason" {

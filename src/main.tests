@@ -589,3 +589,210 @@ test "the list names what partial filters discard, and what they leave" with sce
     expect run_command(arguments) == CommandResult { stdout }
   })
 }
+
+test "a reopened draft is live again, and another withdrawn one is still swept" with scenarios {
+  with_tool(() => {
+    arguments = "--history history.txt --nodes 3 --rounds 1 --faults 0 --list"
+    history = """
+      0s upload ann plan.pdf 0 2 2
+      0s upload bob map.png 1
+      2h withdraw ann
+      3h withdraw bob
+      5h reopen ann
+
+      """
+    write_file("history.txt", history)
+    stdout = """
+      Start: 4 pieces on 3 nodes, 1 of them garbage.
+      Budget: 200,000 bytes a round.
+
+      round            live  bytes sent   discarded     garbage      missed  filters
+      1                   3          50           1           0           0  1 sent, 1 accepted
+        discarded: map.png piece 1, node 1
+
+      No live piece was discarded.
+
+      """
+    expect run_command(arguments) == CommandResult { stdout }
+  })
+}
+
+test "a reopened draft has its uploaded and attached files, and can take more" with scenarios {
+  with_tool(() => {
+    arguments = "--history - --nodes 2 --rounds 2 --faults 0 --by-node --list"
+    input = """
+      0s upload ann plan.pdf 0 1
+      1h upload bob map.png 1
+      2h attach ann map.png
+      3h upload cy note.txt 0
+      40h withdraw ann
+      41h withdraw bob
+      41h withdraw cy
+      43h reopen ann
+      44h upload ann photo.jpg 0 0
+      45h publish ann
+
+      """
+    stdout = """
+      Start: 4 pieces on 2 nodes, 0 of them garbage.
+      Budget: 200,000 bytes a round.
+
+      round            live  bytes sent   discarded     garbage      missed  filters
+      1                   5           0           0           1           0  0 sent
+        node 0            3           0           0           1           0  0 sent
+        node 1            2           0           0           0           0  0 sent
+      2                   5          53           1           0           0  1 sent, 1 accepted
+        node 0            3          53           1           0           0  1 sent, 1 accepted
+        node 1            2           0           0           0           0  0 sent
+        discarded: note.txt piece 1, node 0
+
+      No live piece was discarded.
+
+      """
+    expect run_command(arguments, input: input) == CommandResult { stdout }
+  })
+}
+
+test "a draft that's reopened and withdrawn again leaves all its files as garbage" with scenarios {
+  with_tool(() => {
+    arguments = "--history history.txt --nodes 2 --rounds 1 --faults 0 --list"
+    history = """
+      0s upload ann plan.pdf 0 1
+      1h attach ann plan.pdf
+      1h withdraw ann
+      1h reopen ann
+      2h upload ann map.png 1
+      3h withdraw ann
+      4h reopen ann
+      5h withdraw ann
+      6h upload bob note.txt 0
+      7h withdraw bob
+      8h attach cy note.txt
+      9h withdraw cy
+
+      """
+    write_file("history.txt", history)
+    stdout = """
+      Start: 4 pieces on 2 nodes, 4 of them garbage.
+      Budget: 200,000 bytes a round.
+
+      round            live  bytes sent   discarded     garbage      missed  filters
+      1                   0         100           4           0           0  2 sent, 2 accepted
+        discarded: plan.pdf piece 1, node 0
+        discarded: plan.pdf piece 2, node 1
+        discarded: map.png piece 1, node 1
+        discarded: note.txt piece 1, node 0
+
+      No live piece was discarded.
+
+      """
+    expect run_command(arguments) == CommandResult { stdout }
+  })
+}
+
+test "reopening a draft leaves the one that shares its file withdrawn" with scenarios {
+  with_tool(() => {
+    arguments = "--history history.txt --nodes 2 --rounds 2 --faults 0 --list"
+    history = """
+      0s upload ann plan.pdf 0 1
+      1h upload ann map.png 1
+      2h attach bob map.png
+      40h withdraw ann
+      41h withdraw bob
+      42h reopen bob
+
+      """
+    write_file("history.txt", history)
+    stdout = """
+      Start: 3 pieces on 2 nodes, 0 of them garbage.
+      Budget: 200,000 bytes a round.
+
+      round            live  bytes sent   discarded     garbage      missed  filters
+      1                   1           0           0           2           0  0 sent
+      2                   1         101           2           0           0  2 sent, 2 accepted
+        discarded: plan.pdf piece 1, node 0
+        discarded: plan.pdf piece 2, node 1
+
+      No live piece was discarded.
+
+      """
+    expect run_command(arguments) == CommandResult { stdout }
+  })
+}
+
+test "a reopen after the last round is only counted" with scenarios {
+  with_tool(() => {
+    arguments = "--history history.txt --nodes 2 --rounds 1 --faults 0 --list"
+    history = """
+      0s upload ann plan.pdf 0 1
+      40h withdraw ann
+      2d reopen ann
+
+      """
+    write_file("history.txt", history)
+    stdout = """
+      Start: 2 pieces on 2 nodes, 0 of them garbage.
+      Budget: 200,000 bytes a round.
+
+      round            live  bytes sent   discarded     garbage      missed  filters
+      1                   0           0           0           2           0  0 sent
+
+      Left: plan.pdf piece 1, node 0
+      Left: plan.pdf piece 2, node 1
+      Not played: 1 event after the last round.
+      No live piece was discarded.
+
+      """
+    expect run_command(arguments) == CommandResult { stdout }
+  })
+}
+
+test "a reopened draft that's been published can't be reopened" with scenarios {
+  with_tool(() => {
+    arguments = "--history history.txt"
+    history = """
+      0s upload ann plan.pdf 0
+      1h withdraw ann
+      2h reopen ann
+      3h publish ann
+      4h reopen ann
+
+      """
+    write_file("history.txt", history)
+    stderr = "bloomsweep: line 5: the draft ann is published\n"
+    expect run_command(arguments) == CommandResult { exit_code: 2, stderr }
+  })
+}
+
+test "a second reopen is refused, even if it wouldn't be played" with scenarios {
+  with_tool(() => {
+    arguments = "--history history.txt --rounds 1"
+    history = """
+      0s upload ann plan.pdf 0
+      1h withdraw ann
+      2h reopen ann
+
+      # long after the last round
+      30d reopen ann
+
+      """
+    write_file("history.txt", history)
+    stderr = "bloomsweep: line 6: the draft ann is already open\n"
+    expect run_command(arguments) == CommandResult { exit_code: 2, stderr }
+  })
+}
+
+test "a file can't be reopened" with scenarios {
+  with_tool(() => {
+    arguments = "--history -"
+    input = """
+      0s upload ann plan.pdf 0
+      1h withdraw ann
+      2h reopen ann
+      3h reopen plan.pdf
+
+      """
+    stderr = "bloomsweep: line 4: unknown draft plan.pdf\n"
+    expect run_command(arguments, input: input) == CommandResult { exit_code: 2, stderr }
+  })
+}
