@@ -1,11 +1,12 @@
 // Plays generated histories, and judges each round by a model that has no catalog, marks or counts.
+import ./catalog { Submission }
 import ./city { Move }
 import ./history { parse }
 import ./residents { Percent }
 import ./simulation { Scenario, Simulation }
 
 type Few = Int where 0 <= it <= 2
-type Deed = upload(extra_pieces: Few) | attach(file: Few) | publish | withdraw
+type Deed = upload(extra_pieces: Few) | attach(file: Few) | publish | withdraw | reopen(which: Few)
 
 // Marking and sweeping take a step every 45 minutes, so events often fall at the same time as one.
 table Wait | length: Duration {
@@ -15,14 +16,17 @@ table Wait | length: Duration {
   day      | 24h
 }
 
-// A desk has one draft at a time, so that a few drafts are open at once.
+// A desk has one draft at a time, so that a few drafts are open at once. If it reopens another, the
+// one that it had stays open.
 data Step { wait: Wait, desk: Few, deed: Deed }
 
 type Model {
   text: Text = "",  // the history so far
   time: Duration = 0s,
   closed_at_desk: [Int; 3] = [0; 3],
-  live_drafts: Map<Text, List<Int>> = Map(),  // the pieces of each one that isn't withdrawn
+  reopened_at_desk: Map<Int, Text> = Map(),
+  drafts: Map<Text, List<Int>> = Map(),  // the pieces of each one, in the order they were opened
+  withdrawn: List<Text> = [],            // the latest first
   files: List<List<Int>> = [],
   homes: List<u32> = [],
   last_attached: Map<Int, Duration> = Map(),
@@ -31,7 +35,7 @@ type Model {
 // A step that would make a bad line only waits.
 fn Model.follow(edit self, step: Step) {
   @time += step.wait.length
-  draft = "{step.desk}.{@closed_at_desk[step.desk]}"
+  draft = @reopened_at_desk.get(step.desk) else "{step.desk}.{@closed_at_desk[step.desk]}"
   match step.deed {
     :upload(extra_pieces) => {
       pieces = List.filled_by(1 + extra_pieces, at => @homes.size + at)
@@ -45,25 +49,38 @@ fn Model.follow(edit self, step: Step) {
       @text.add("{@time} attach {draft} {file}\n")
       @attach(draft, @files[file])
     }
-    :publish if @live_drafts.has(draft) => {
+    :publish if @drafts.has(draft) => {
       @text.add("{@time} publish {draft}\n")
-      @closed_at_desk[step.desk] += 1
+      @clear_desk(step.desk)
     }
-    :withdraw if @live_drafts.has(draft) => {
+    :withdraw if @drafts.has(draft) => {
       @text.add("{@time} withdraw {draft}\n")
-      @closed_at_desk[step.desk] += 1
-      @live_drafts.swap_remove(draft)
+      @clear_desk(step.desk)
+      @withdrawn.insert(0, draft)
+    }
+    :reopen(which) if not @withdrawn.is_empty() => {
+      reopened = @withdrawn.remove(which % @withdrawn.size)
+      @text.add("{@time} reopen {reopened}\n")
+      for piece in @drafts[reopened] { @last_attached[piece] = @time }
+      @reopened_at_desk[step.desk] = reopened
     }
     else => {}
   }
 }
 
+fn Model.clear_desk(edit self, desk: Few) {
+  @closed_at_desk[desk] += 1
+  @reopened_at_desk.swap_remove(desk)
+}
+
 fn Model.attach(edit self, draft: Str, pieces: [Int]) {
-  @live_drafts.get_or_insert(draft, []).extend(pieces)
+  @drafts.get_or_insert(draft, []).extend(pieces)
   for piece in pieces { @last_attached[piece] = @time }
 }
 
-fn Model.is_live(self, piece: Int) -> Bool { @live_drafts.any((_, pieces) => pieces.has(piece)) }
+fn Model.is_live(self, piece: Int) -> Bool {
+  @drafts.any((draft, pieces) => not @withdrawn.has(draft) and pieces.has(piece))
+}
 
 fn model_before(end: Duration, steps: [Step]) -> Model {
   var model = Model {}
@@ -73,6 +90,12 @@ fn model_before(end: Duration, steps: [Step]) -> Model {
   }
 
   model
+}
+
+fn pieces_of(submission: Submission) -> List<Int> {
+  submission.attachments.flat_map(
+    file => List.filled_by(file.end - file.first, at => file.first + at)
+  )
 }
 
 // Returns the moves of all the rounds.
@@ -95,6 +118,11 @@ fn check_rounds(steps: [Step], scenario: Scenario) -> List<Move> {
         missing.swap_remove(move.piece)
       }
     }
+
+    submissions = simulation.city.catalog.submissions
+    expect submissions.map(submission => pieces_of(submission)) == model.drafts.values()
+    expect submissions.map(submission => submission.status is :withdrawn)
+      == model.drafts.map((draft, _) => model.withdrawn.has(draft))
 
     var garbage = List<Int>()
     for piece, home in model.homes {
@@ -153,4 +181,21 @@ test "a piece that's swept and reattached every day has two moves in each round"
   }
 
   expect check_rounds(all, plain).size == 10
+}
+
+// The draft is garbage as round 1 begins, at hour 24. Its sweep is from hour 30 to hour 36.
+test "a draft may be reopened at any step of a round, and withdrawn again at once" {
+  tick = each(0..32)
+  upload = Step { wait: :instant, desk: 0, deed: :upload(2) }
+  withdraw = Step { ..upload, deed: :withdraw }
+  var all: List<Step> = [upload, upload, Step { ..upload, deed: :attach(0) }, withdraw]
+  all.grow_by(32 + tick, Step { ..withdraw, wait: :tick })
+  all.push(Step { ..upload, deed: :reopen(0) })
+  if each(false, true) { all.push(withdraw) }
+
+  moves = check_rounds(all, Scenario { ..plain, clock_error: each(0s, 6h) })
+  came_back = moves.count(move => move.kind is :uploaded_again)
+  if tick < 8 { expect came_back == 0 }
+  if tick >= 8 { expect came_back > 0 }
+  if tick >= 15 { expect came_back == 6 }
 }
