@@ -91,6 +91,21 @@ awk -v discarded="$discarded" -v again="$again" -v left="$left" '
 grep -v -e '^  discarded: ' -e '^  uploaded again: ' -e '^Left: ' out > unlisted
 cat history | "$PROGRAM" --history - | cmp -s - unlisted || fail "--list changed the report"
 
+# A million events, nearly all of which withdraw or reopen one draft of two files. It's withdrawn
+# for all of round 1, and reopened half a million times in round 2.
+awk 'BEGIN {
+  print "0s upload ann plan 0 1\n0s upload ann map 2\n0s attach ann plan"
+  for (i = 0; i < 500000; i++) {
+    print (i ? 172800000 + i * 100 : 0) "ms withdraw ann"
+    print 172800000 + i * 100 "ms reopen ann"
+  }
+}' > history
+began=$(date +%s)
+sweep 200000 3 --history history --faults 0 --list
+[ $(($(date +%s) - began)) -lt 60 ] || fail "reopening a draft took a minute"
+[ "$(awk '{ printf "%s/%s ", $2, $4 }' rows)" = "0/3 3/0 3/0 " ] || fail "wrong live/discarded"
+[ "$(grep -c '^  uploaded again: ' out)" -eq 3 ] || fail "each piece should come back once"
+
 # A name that isn't UTF-8 is listed as it was written.
 printf '0s upload a caf\351 0\n0s withdraw a\n' | "$PROGRAM" --history - --rounds 0 --list > out
 [ "$(sed -n 6p out)" = "$(printf 'Left: caf\351 piece 1, node 0')" ] || fail "a name was changed"
