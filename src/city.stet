@@ -124,6 +124,7 @@ pub fn City.attach(edit self, draft: SubmissionId, attachment: Attachment, time:
 // Stores an earlier file anew, and notes those of its pieces that had to be uploaded again.
 fn City.store_again(edit self, attachment: Attachment, time: Moment) {
   claim @has_stored_anew(old self, attachment.first, attachment.end, time)
+  claim every id, site in @sites { site.has_all_of((old @sites)[id]) }
 
   if @notes_moves {
     for piece in attachment.first..attachment.end {
@@ -211,9 +212,31 @@ pub fn City.reopen(edit self, draft: SubmissionId, time: Moment) {
   claim @follows(old self, time)
 
   attachments = @catalog.submissions[draft].attachments
-  for attachment in attachments { @store_again(attachment, time) }
+  for at, attachment in attachments {
+    invariant every piece: Size {
+      if times_in(attachments[..at], piece) > 0 {
+        @is_recent(piece, time)
+      } else {
+        @stored_at(piece) == (old self).stored_at(piece)
+      }
+    }
+
+    invariant every id, site in @sites { site.has_all_of((old @sites)[id]) }
+    invariant if @notes_moves {
+      every id, site in @sites { site.has_noted((old @sites)[id], @catalog.homes.size) }
+    }
+
+    @store_again(attachment, time)
+  }
+
   @catalog.reopen(draft)
-  for attachment in attachments { add_holder(edit @usage, attachment) }
+  for at, attachment in attachments {
+    invariant every piece, usage in @usage {
+      usage.counts((old @catalog).holders(piece) + times_in(attachments[..at], piece))
+    }
+
+    add_holder(edit @usage, attachment)
+  }
 }
 
 // Returns how many pieces each node has, which is all that the office learns from the nodes.
@@ -382,6 +405,12 @@ spec fn Site.has_stored(self, before: Site, catalog: Catalog, first: Size, end: 
     @node.pieces.has(u64(piece))
       == (before.node.pieces.has(u64(piece))
         or (first <= piece < end and catalog.homes.get(piece) == @node.id))
+  }
+}
+
+spec fn Site.has_all_of(self, before: Site) -> Bool {
+  every piece: Size {
+    if before.node.pieces.has(u64(piece)) { @node.pieces.has(u64(piece)) }
   }
 }
 
