@@ -14,7 +14,11 @@ pub table Status | is_live: Bool {
 
 // A withdrawn draft keeps its list of attachments, so that it can be reopened, or a resident can
 // attach one elsewhere.
-pub data Submission { status: Status, attachments: List<Attachment> }
+pub data Submission {
+  status: Status,
+  attachments: List<Attachment>,
+  given_back: ProofOnly<List<Attachment>> = proof_only([]),  // what it had at each reopening
+}
 
 pub type Catalog {
   pub readonly submissions: List<Submission> = [],
@@ -31,7 +35,14 @@ pub type Catalog {
     every id, before in old @submissions {
       @submissions.get(id) is some(after)
         and before.attachments.is_prefix_of(after.attachments)
-        and (before.status is :draft or after == before)
+        and (before.status is :draft or identical(after, before))
+    }
+  }
+
+  // Only attaching changes a submission's files, so a draft is reopened with those that it had.
+  claim every method except [attach] {
+    every id, before in old @submissions {
+      @submissions.get(id) is some(after) and after.attachments == before.attachments
     }
   }
 
@@ -97,10 +108,20 @@ pub fn Catalog.reopen(edit self, draft: SubmissionId) {
   require draft < @submissions.size and @submissions[draft].status is :withdrawn
   claim @has_reopened(old self, draft)
   claim every piece: Size {
+    if @needs(draft, piece) {
+      @times_attached(draft, piece) > (old self).times_attached(draft, piece)
+    } else {
+      @has_no_new_use(old self, piece)
+    }
+  }
+
+  claim every piece: Size {
     @holders(piece) == (old self).holders(piece) + times_in(@submissions[draft].attachments, piece)
   }
 
-  @submissions[draft].status = :draft
+  edit submission = @submissions[draft]
+  submission.status = :draft
+  submission.given_back = proof_only(submission.given_back + submission.attachments)
 }
 
 pub fn Catalog.is_draft(self, id: SubmissionId) -> Bool {
@@ -109,9 +130,10 @@ pub fn Catalog.is_draft(self, id: SubmissionId) -> Bool {
 
 pub spec fn Attachment.has(self, piece: Size) -> Bool { @first <= piece < @end }
 
-// How many times a piece has ever been attached to a submission.
+// How many times a piece has ever been attached to a submission. Reopening it counts too.
 pub spec fn Catalog.times_attached(self, id: SubmissionId, piece: Size) -> Int {
-  if id < @submissions.size { times_in(@submissions[id].attachments, piece) } else { 0 }
+  submission = @submissions.get(id) else return 0
+  times_in(submission.attachments, piece) + times_in(submission.given_back, piece)
 }
 
 // Whether a piece belongs to this submission, and that's published or still an open draft.
@@ -157,7 +179,7 @@ pub spec fn Catalog.has_reopened(self, earlier: Catalog, draft: SubmissionId) ->
           and after.status is :draft
           and after.attachments == before.attachments
       } else {
-        after == before
+        identical(after, before)
       }
     }
 }

@@ -1,3 +1,4 @@
+import ./catalog { Status }
 import ./marking { Marking }
 import ./office { Plan }
 
@@ -34,6 +35,11 @@ fn City.mark(self) -> List<u8> {
 fn City.sweep_against(edit self, bytes: [u8]) -> Discards {
   expect @deliver(0, bytes, at(1100)) == :accepted
   @sweep(1, at(1100))[0]
+}
+
+// A Submission has no `==`, since one of its fields is only for proofs. These are the others.
+pub fn records(catalog: Catalog) -> List<(Status, List<Attachment>)> {
+  catalog.submissions.map(submission => (submission.status, submission.attachments))
 }
 
 test "a withdrawn draft's pieces are garbage until they're swept" {
@@ -153,12 +159,12 @@ test "a reopened draft has the files that it had, and the draft that shares one 
   city.attach(other, shared_file, at(1))
   city.upload(other, [0], at(1))
   city.attach(other, shared_file, at(1))
-  before = city.catalog.submissions
+  before = records(city.catalog)
   for _ in 0..3 {
     city.withdraw(other, at(2))
     expect city.garbage() == [0, 1, 3]
     city.reopen(other, at(2))
-    expect city.catalog.submissions == before and city.garbage() == [0, 1]
+    expect records(city.catalog) == before and city.garbage() == [0, 1]
   }
 
   city.withdraw(1, at(3))

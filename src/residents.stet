@@ -19,6 +19,7 @@ pub fn Residents.new(take rng: Rng, withdrawn: Percent) -> Residents {
 // Opens one draft with one upload, adds attachments to some open drafts, and usually closes one.
 pub fn Residents.visit(edit self, edit city: City, time: Moment) {
   claim city.follows(old city, time)
+  claim City.reopen never called
 
   opened = city.open_draft()
   @open_drafts.push(opened)

@@ -91,6 +91,7 @@ pub fn Simulation.run_round(edit self) -> List<Outcome> {
   claim @round == old @round + 1
 
   // A piece that's uploaded or reattached in a round outlasts it, even if its draft is withdrawn.
+  // Reopening a draft reattaches all of its pieces.
   claim every id: SubmissionId {
     every piece: Size {
       if @city.catalog.times_attached(id, piece) > (old @city.catalog).times_attached(id, piece) {

@@ -1,4 +1,5 @@
 import ./bloom
+import ./city { records }
 import ./history { parse }
 import ./message { KeepList, Terms }
 
@@ -173,7 +174,8 @@ test "a seed gives the same city, residents and clocks under any budget" (
   for _ in 0..3 {
     _ = unswept.run_round()
     _ = swept.run_round()
-    expect swept.city.catalog == unswept.city.catalog
+    expect records(swept.city.catalog) == records(unswept.city.catalog)
+    expect swept.city.catalog.homes == unswept.city.catalog.homes
     expect swept.clock_offsets() == unswept.clock_offsets()
   }
 }
