@@ -13,10 +13,6 @@ pub type ClockError = Duration where it >= 0s, "can't be negative"
 // the office nor a node ever reads it.
 type Usage = live(holders: Size) | orphaned(since: Moment)
 
-fn Usage.with_holder(self) -> Usage {
-  if self is :live(holders) { :live(holders + 1) } else { :live(1) }
-}
-
 // A piece left its node, or came back to it. Its first upload isn't a move.
 pub data Move { piece: Size, kind: MoveKind }
 pub type MoveKind = discarded | uploaded_again
@@ -170,10 +166,16 @@ fn City.store(edit self, attachment: Attachment, time: Moment) {
 
 fn add_holder(edit usage: [Usage], attachment: Attachment) {
   claim every piece, before in old usage {
-    usage[piece] == if attachment.has(piece) { before.with_holder() } else { before }
+    if attachment.has(piece) {
+      usage[piece].counts(before.holders() + 1)
+    } else {
+      usage[piece] == before
+    }
   }
 
-  for piece in attachment.first..attachment.end { usage[piece] = usage[piece].with_holder() }
+  for piece in attachment.first..attachment.end {
+    usage[piece] = if usage[piece] is :live(holders) { :live(holders + 1) } else { :live(1) }
+  }
 }
 
 pub fn City.publish(edit self, draft: SubmissionId) {
@@ -352,6 +354,10 @@ fn City.holdings_of(self, node: Node, round_began: Moment) -> Holdings {
 
 pub fn City.holds(self, node: NodeId, piece: PieceId) -> Bool {
   @sites[node].node.pieces.has(piece)
+}
+
+spec fn Usage.holders(self) -> Int {
+  if self is :live(holders) { holders } else { 0 }
 }
 
 spec fn Usage.counts(self, expected: Int) -> Bool {
