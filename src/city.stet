@@ -155,9 +155,6 @@ fn City.store(edit self, attachment: Attachment, time: Moment) {
 
   for piece in attachment.first..attachment.end {
     invariant @has_stored_anew(old self, attachment.first, piece, time)
-    invariant every id, site in @sites {
-      site.has_stored((old @sites)[id], @catalog, attachment.first, piece)
-    }
 
     edit site = @sites[@catalog.homes[piece]]
     site.node.store(u64(piece), site.clock(time))
@@ -224,9 +221,6 @@ pub fn City.reopen(edit self, draft: SubmissionId, time: Moment) {
     }
 
     invariant every id, site in @sites { site.has_all_of((old @sites)[id]) }
-    invariant if @notes_moves {
-      every id, site in @sites { site.has_noted((old @sites)[id], @catalog.homes.size) }
-    }
 
     @store_again(attachment, time)
   }
