@@ -54,6 +54,7 @@ place of `--submissions`, `--activity` and `--withdrawn`. Each line is a time an
 | `upload DRAFT FILE NODE...` | Attaches a new file, with a piece on each node named. Nodes count from 0, and may repeat. |
 | `attach DRAFT FILE` | Reattaches any earlier file. Its swept pieces are uploaded again. |
 | `publish DRAFT`, `withdraw DRAFT` | Closes a draft, which its first `upload` or `attach` opened. |
+| `reopen DRAFT` | Opens a withdrawn draft again, with all the files that it had. Their swept pieces are uploaded again. |
 
 A name is any word, and spaces or tabs separate words. Blank lines are skipped, as are those whose
 first word begins with `#`. A time is written as for `--interval`, counts from the start by the
@@ -88,6 +89,8 @@ that's left. Its lines go by the files' order of upload, then by piece, then as 
 
 A million events with files of a few pieces take about 2 seconds and 160 MB. The time grows with the
 pieces that are attached, so reattaching a file of 1,000 pieces a million times takes 9 seconds.
+Withdrawing or reopening a draft goes through all of its pieces too, so a million of those on a
+draft of 1,000 pieces take 7 seconds.
 
 ## What's proved
 
@@ -98,7 +101,7 @@ claims are on `City` in src/city.stet and on `Simulation.run_round` in src/simul
   published submission or an open draft is on its node after each upload, delivery and step of a
   sweep.
 - A piece that's uploaded or reattached during a round is on its node when that round ends, even if
-  its draft has been withdrawn by then.
+  its draft has been withdrawn by then. So is every piece of a draft that's reopened in the round.
 - A node only sweeps against a list that's addressed to it and is from the current round, whichever
   of its five faults the network commits. No two rounds' lists have the same hashing seed.
 - The messages that are sent in a round together never exceed the budget.
@@ -114,11 +117,15 @@ They rest on these, which are proved too:
 - A history's events are in order of time, and none is played in a round that began after it.
 - Attaching a piece stores it anew, at the time that its node's clock shows, and no clock is ever
   further out than the stated error. If the piece has been swept, the resident uploads it again.
+  Reopening a draft leaves each of its pieces on its node and recent, too.
 - When marking ends, every live piece is either marked or recent. A node's filter keeps all of its
   marked pieces, and its list spares the recent ones, even on the slowest clock.
 - A filter is partial exactly when its table has fewer bits than its node has marked pieces. Any
   other filter covers every piece.
-- Only an open draft ever changes, and no submission loses an attachment.
+- No submission loses an attachment, only an open draft gains one, and a published one never
+  changes.
+- A reopened draft is open, with exactly the files that it had when it was withdrawn, and reopening
+  it changes no other submission. Made-up residents never reopen a draft.
 - A message reads back as it was written, including what it covers. One with any byte changed, or
   that's cut short or lengthened, is never taken as intact.
 - A node accepts a message if, and only if, it's intact and well formed, addressed to that node,
