@@ -27,9 +27,9 @@ Build it with `stet build -o tmp/bloomsweep`. With no new submissions, the garba
     No live piece was discarded.
 
 `live` and `garbage` count the pieces on the nodes as the round ends. `missed` is the part of that
-garbage that was already garbage when the round began. `filters` says how many were sent, how many
-of those were partial, as in `3 sent (1 partial)`, and what the nodes made of those that arrived,
-including late ones from the round before.
+garbage that has been garbage ever since the round began. `filters` says how many were sent, how
+many of those were partial, as in `3 sent (1 partial)`, and what the nodes made of those that
+arrived, including late ones from the round before.
 
     tmp/bloomsweep --budget 30K --nodes 4 --by-node   # a tight budget, so the nodes take turns
     tmp/bloomsweep --budget 2K --rounds 365           # a thin link, so filters are partial
@@ -94,48 +94,51 @@ draft of 1,000 pieces take 7 seconds.
 
 ## What's proved
 
-These hold for the whole simulation, from `main` down, with any options and any history. The
-claims are on `City` in src/city.stet and on `Simulation.run_round` in src/simulation.stet.
+These hold for the whole simulation, from `main` down, with any options and any history. They go by
+the office's own record of drafts and files. That a history's events get into that record correctly
+is only tested, and so is printing the results. The claims are on `City` in src/city.stet and on
+`Simulation.run_round` in src/simulation.stet.
 
 - No live piece is discarded, however small the filter and whatever part it covers. Every piece of a
   published submission or an open draft is on its node after each upload, delivery and step of a
   sweep.
 - A piece that's uploaded or reattached during a round is on its node when that round ends, even if
   its draft has been withdrawn by then. So is every piece of a draft that's reopened in the round.
-- A node only sweeps against a list that's addressed to it and is from the current round, whichever
-  of its five faults the network commits. No two rounds' lists have the same hashing seed.
+- A node only sweeps against a filter that's addressed to it and is from the current round, whether
+  the network flips a bit, or cuts short, misdirects, delays or drops a message.
+- No two rounds' filters have the same hashing seed.
 - The messages that are sent in a round together never exceed the budget.
-- The counts of live pieces and of garbage that a round gives for each node are true of what that
-  node holds, judged by the catalog.
-- When the city is asked to note moves, as `--list` does, it notes exactly one each time a piece
-  leaves a node or comes back, and none otherwise. It hands each over once, in order of piece.
-- The pieces that the city gives for `Left` are just those that are on their nodes and aren't live,
+- Each round's counts of live pieces and of garbage are true of what each node holds.
+- For `--list`, exactly one move is recorded each time a piece leaves a node or comes back, and none
+  otherwise. Each is passed on for printing once, in order of piece.
+- The pieces that are passed on for `Left` are just those that are on their nodes and aren't live,
   once each and in order.
 
-They rest on these, which are proved too:
+They rest on these, which are proved too. A piece is *recent* if, by its node's clock, it was last
+stored no earlier than the round's start less the clock error.
 
-- A history's events are in order of time, and none is played in a round that began after it.
+- A history's events are in order of time, and none is left over for a later round than its own.
 - Attaching a piece stores it anew, at the time that its node's clock shows, and no clock is ever
-  further out than the stated error. If the piece has been swept, the resident uploads it again.
-  Reopening a draft leaves each of its pieces on its node and recent, too.
+  further out than the stated error. Reopening a draft makes each of its pieces recent, too. In both
+  cases, it's assumed that the resident can upload again any piece that has been swept.
 - When marking ends, every live piece is either marked or recent. A node's filter keeps all of its
-  marked pieces, and its list spares the recent ones, even on the slowest clock.
+  marked pieces, and the node spares the recent ones, even on the slowest clock.
 - A filter is partial exactly when its table has fewer bits than its node has marked pieces. Any
   other filter covers every piece.
 - No submission loses an attachment, only an open draft gains one, and a published one never
   changes.
 - A reopened draft is open, with exactly the files that it had when it was withdrawn, and reopening
   it changes no other submission. Made-up residents never reopen a draft.
-- A message reads back as it was written, including what it covers. One with any byte changed, or
-  that's cut short or lengthened, is never taken as intact.
-- A node accepts a message if, and only if, it's intact and well formed, addressed to that node,
-  unexpired, and from a later round than any that the node has accepted before.
-- A node only discards a piece if it has accepted a list that hasn't expired, the piece is in the
-  filter's part, the filter doesn't keep it, and it's older than the list's cutoff. Within the
-  stated clock error, a list can't discard anything once the next round begins.
+- A message reads back as it was written, including what it covers. It's refused if just one of its
+  bytes is changed, or if it's cut short or lengthened. Other damage is left to its checksum.
+- A node accepts a message if, and only if, it's well formed, passes its checksum, is addressed to
+  that node, hasn't expired, and is from a later round than any that the node has accepted before.
+- A node only discards a piece if it has accepted a filter that hasn't expired, the piece is in the
+  filter's part, the filter doesn't keep it, and it isn't recent. Within the stated clock error, a
+  filter can't discard anything once the next round begins.
 
-The proofs are about calls that return. Outside src/bloom.stet and src/message.stet, they don't rule
-out a panic, and nowhere do they rule out running out of memory.
+The proofs don't rule out a crash, except in src/bloom.stet and src/message.stet. Nowhere do they
+rule out a run that never ends, or that runs out of memory.
 
 ## What's only tested or checked
 
@@ -145,18 +148,20 @@ out a panic, and nowhere do they rule out running out of memory.
 - Which pieces are in a partial filter's part: that it's small enough to be useful, and that every
   piece gets its turn, at even or uneven gaps. The turns come by chance, so none has a deadline.
 - That the budget is divided well, though it isn't always the best split. On the default city with
-  no new submissions or faults, a year at 2K leaves each node under 3% of its garbage.
+  no new submissions or faults, a year at 2K leaves each node under 3% of its garbage. But no node
+  is sure of a filter: on a small budget, garbage that's reattached every round can draw all the
+  bytes to its own node.
 - That the simulation is as hard as it says: clocks disagree up to the stated error, residents are
   active while the nodes sweep, and the network mishandles its share of the messages.
 - That the options reach the simulation, and that the report adds up and prints its numbers
   properly. The `bytes sent`, `discarded`, `missed` and `filters` columns are only tested.
 - That a history's lines become the right drafts, files and events, that bad ones are refused, and
   that each event is played in its place among the steps of marking and sweeping.
-- That the list prints the moves and the garbage that the city gives: in the right round, under the
+- That the list prints the moves and the garbage that it's passed: in the right round, under the
   right names, and with a piece's moves in the order they happened. Generated histories are also
   checked against a plain model, in src/history_model.tests.
 - Every run also checks each discarded piece against reference counts that the office and the nodes
   never see. Those counts are proved to agree with the catalog. That a loss would be counted,
-  reported and end the run with 1 is tested, by slipping a node a forged list.
+  reported and end the run with 1 is tested, by slipping a node a forged filter.
 - A change to more than one byte, which this network never makes, is left to a CRC-64. That catches
   accidents, and not forgeries.
