@@ -58,3 +58,59 @@ reopening goes through all of a draft's pieces. So the time is quadratic if the 
 
 These 120,000 events take 10 seconds, and the first 30,000 take 0.6. At that rate a million would
 take over ten minutes. No real resident is likely to do this.
+
+## 2027-01-07, of 3c57183
+No bug found. This second review looked where the first didn't, and adds three questions for the owner.
+
+### What was tried
+- 1,500 made-up cities, each run twice with random budgets, faults and clock errors. The nodes' rows
+  added up to their round's, both runs had the same live counts, no round went over its budget, and
+  no node discarded without accepting a filter.
+- How much is collected. On a node of 20,000 live pieces, garbage dwindled about as theory says, with
+  tables from 1 to 20,000 bytes. A year at 2K, with no activity or faults, left no node more than
+  1.2% of its garbage, on ten seeds. In busy years at 500, 2K and 10K, all eight nodes got filters.
+- The budget's split against the best possible one, on 400 small cities. In 382 it should remove over
+  95% of what the best would, and in the worst, 78%.
+- One history of 150,000 events, by many routes: input or output that stalls for 70 seconds,
+  non-blocking pipes, a byte-order mark and CRLF split between reads, /dev/stdin, odd file names, a
+  terminal, and a single core. The report and the list were the same each time.
+- A history that's replaced or emptied while it's read, which is played whole or refused. UTF-16 and
+  gzip are refused. SIGINT and SIGTERM leave whole rows and no closing line.
+- 19 spellings of a budget, and the longest time and interval that are allowed.
+- Long runs: a year of a million events, 8,760 hourly rounds, 200,000 drafts that share a large file,
+  and names of 300 bytes. Each took under 7 seconds. Six million pieces on one node at 1G took 25.
+- A city that outgrows a `ulimit -v`, before or during a round, ends with 102. Using up the machine's
+  own memory wasn't tried.
+
+### For the owner to decide
+**1. Should nearby seeds be independent trials?** Seed 2 hashes round 1 as seed 1 hashes round 2, and
+so on. An office that tries its history with seeds 1, 2 and 3 sees many of the same pieces left each
+time, and could take them for pieces that can't be cleaned.
+
+    awk 'BEGIN { for (i = 0; i < 20000; i++) print "0s upload city a" i " 0\n0s upload bob b" i " 0"
+      print "0s withdraw bob" }' > tmp/history
+    for seed in 1 2 100; do
+      tmp/main --history tmp/history --nodes 1 --budget 2549 --faults 0 --list --seed $seed |
+        grep ^Left > tmp/left$seed
+    done
+    grep -cFxf tmp/left1 tmp/left1 tmp/left2 tmp/left100
+
+Of the 511 pieces that seed 1 leaves, seed 2 leaves 313, and seed 100 only 8. Each run is right by
+itself, and no rule says that seeds are independent. The owner's cases fix today's hashing.
+
+**2. Should a second `--history` be refused?** Only the last is read, with no warning, even if the
+first doesn't exist. That's usual for options, but a withdrawn file can then seem to be gone:
+
+    printf '0s upload ann plan.pdf 0\n1h withdraw ann\n' > tmp/january
+    printf '31d upload bob map.png 0\n' > tmp/february
+    tmp/main --history tmp/january --history tmp/february --rounds 31 --budget 0 --list
+
+This lists nothing as left. The two files joined into one give `Left: plan.pdf piece 1, node 0`.
+
+**3. Should the list pass control bytes to a terminal?** NOTES.md says that names are listed byte for
+byte. If residents choose the names, one of them can hide another's line:
+
+    printf '0s upload a plan.pdf 0\n0s upload a \033[2K\033[A\033[Kmap.png 0\n0s withdraw a\n' |
+      tmp/main --history - --rounds 0 --list
+
+Both `Left` lines are printed, but the second has the codes that tell a terminal to erase the first.
