@@ -76,9 +76,16 @@ pub fn Marking.missed_uploads(self, catalog: Catalog, node_count: Size) -> List<
 }
 
 // How many marked pieces a node has.
-pub spec fn Marking.count_on(self, catalog: Catalog, node: Size) -> Int {
+pub spec fn Marking.count_on(self, catalog: Catalog, node: Int) -> Int {
   range_list(0, @marks.size)
     .count(piece => @marks[piece] and catalog.homes.get(piece) is some(home) and home == node)
+}
+
+// How many of a node's pieces were uploaded after marking began, and aren't marked.
+pub spec fn Marking.missed_on(self, catalog: Catalog, node: Int) -> Int {
+  range_list(@first_upload, catalog.homes.size).count(
+    piece => @marks.get(piece) != true and catalog.homes.get(piece) is some(home) and home == node
+  )
 }
 
 pub spec fn is_all_marked(marks: [Bool], submission: Submission) -> Bool {

@@ -47,6 +47,12 @@ pub fn messages(plan: Plan, catalog: Catalog, marking: Marking, stored: [Size]) 
   parallel.filled_by(stored.size, node => message_for(plan, u32(node), live[node], sizes[node]))
 }
 
+// Whether a node holds more pieces than were marked, or uploaded during marking.
+pub spec fn counts_garbage(catalog: Catalog, marking: Marking, stored: [Size], node: Int) -> Bool {
+  stored.get(node) is some(held)
+    and held > marking.count_on(catalog, node) + marking.missed_on(catalog, node)
+}
+
 fn message_for(plan: Plan, node: NodeId, live: [PieceId], table: TableSize?) -> List<u8> {
   claim result.size == budget.message_size(table)
   claim result.is_empty()

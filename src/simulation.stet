@@ -60,8 +60,12 @@ pub type Simulation {
   network: Network,
   clock_rng: Rng,
   round: Round = 0,
+
+  // For each node, the last round in which it was sent a filter, or had no garbage counted on it.
+  last_served: ProofOnly<List<Round>>,
 }
   claim @city.clock_error == @scenario.clock_error and @city.node_count() == @scenario.nodes
+  claim @last_served.size == @scenario.nodes
 
   // Every round has the same budget and clock error, and counts its hashing from the same seed.
   claim every method { @scenario == old @scenario }
@@ -81,7 +85,8 @@ pub fn Simulation.new(scenario: Scenario, take history: History? = none) -> Simu
 
   network = Network(random.stream(scenario.seed, 1), scenario.faults)
   clock_rng = random.stream(scenario.seed, 2)
-  Simulation { scenario, city, residents, history, network, clock_rng }
+  last_served: ProofOnly<List<Round>> = proof_only(List.filled(scenario.nodes, 0))
+  Simulation { scenario, city, residents, history, network, clock_rng, last_served }
 }
 
 // Returns an Outcome for each node.
@@ -116,6 +121,11 @@ pub fn Simulation.run_round(edit self) -> List<Outcome> {
   }
 
   claim Network.carry.calls.size == 1
+
+  // A node with garbage gets a filter within ten rounds for each node, if the budget can buy one.
+  claim if @scenario.budget >= 50 {
+    every node in 0..@scenario.nodes { @round - @last_served[node] < 10 * @scenario.nodes }
+  }
 
   // Each outcome gives the live pieces and the garbage that are really on its node.
   claim result.size == @scenario.nodes
@@ -176,7 +186,16 @@ fn Simulation.send(edit self, plan: Plan, marking: Marking, edit outcomes: [Outc
     is_outdated_from(late.bytes, plan.next_begins, plan.clock_error)
   }
 
-  messages = office.messages(plan, @city.catalog, marking, @city.stored_counts())
+  stored = @city.stored_counts()
+  messages = office.messages(plan, @city.catalog, marking, stored)
+  @last_served = proof_only(
+    range_list(0, @last_served.size).map(node => {
+      is_passed_over = office.counts_garbage(@city.catalog, marking, stored, node)
+        and messages.get(node)?.size == 0
+      if is_passed_over and @last_served.get(node) is some(last) { last } else { plan.round }
+    })
+  )
+
   for node, bytes in messages {
     outcomes[node].sent_bytes = bytes.size
     outcomes[node].was_sent_partial =

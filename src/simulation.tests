@@ -295,3 +295,39 @@ test "a file that moves to a draft that marking has passed is spared, on any clo
   expect simulation.run_round().all(outcome => outcome.lost == 0)
   for piece in 0..3 { expect simulation.city.holds(u32(piece), u64(piece)) }
 }
+
+// A busy node's garbage is reattached during every marking, so it's always counted and never swept.
+data Load { live: FewVisits, garbage: FewVisits, is_busy: Bool }
+
+type FilterBudget = Int where 50 <= it <= 160
+
+test "no node with garbage waits more than ten rounds for each node" (
+  loads: [Load; 3],
+  budget: FilterBudget,
+  faults: Percent,
+) {
+  var text = "0s upload busy first 0\n0s upload gone last 2\n"
+  for node, load in loads {
+    if load.live > 0 {
+      text.add("0s upload kept live{node}{" {node}".repeat(load.live)}\n")
+    }
+
+    draft = if load.is_busy { "busy" } else { "gone" }
+    if load.garbage > 0 {
+      text.add("0s upload {draft} old{node}{" {node}".repeat(load.garbage)}\n")
+    }
+  }
+
+  text.add("0s withdraw gone\n0s withdraw busy\n")
+  for day in 1..=65 { text.add("{day}d1h reopen busy\n{day}d20h withdraw busy\n") }
+
+  var simulation = playing(text, Scenario { ..quiet, budget, faults })
+  var waits = [0; 3]
+  for _ in 1..=65 {
+    for node, outcome in simulation.run_round() {
+      is_waiting = outcome.sent_bytes == 0 and outcome.holdings.garbage() > 0
+      waits[node] = if is_waiting { waits[node] + 1 } else { 0 }
+      expect waits[node] < 30
+    }
+  }
+}
