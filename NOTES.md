@@ -19,6 +19,8 @@ None.
 10. The list is true and complete. Each time a piece leaves a node or comes back, that round has
     exactly one line for it, and `Left` names just the garbage that's really there.
 11. A reopened draft has exactly the files that it had when it was withdrawn.
+12. If the budget is at least 50, a node on which the office keeps counting garbage is sent a filter
+    within ten rounds for each node in the city.
 
 ## Other rules
 - An open draft's attachments are live.
@@ -41,15 +43,18 @@ None.
 - A filter is partial exactly when its table has fewer bits than its node has marked pieces. Any
   other filter covers the whole node.
 - A partial filter covers the share of its node that leaves about one bit for each marked piece.
-- The part is drawn afresh by each round's hashing. So a piece has the same chance of a turn in
-  every filter of a given share, whichever came before or were lost, but no set round for it.
+- The part is drawn afresh by each round's hashing. So a piece has the same chance of being
+  covered by every filter of a given share, whichever came before or were lost, but no set round.
 - A message says what it covers. Whole or partial, it takes 49 bytes besides its table, so a budget
   under 50 sends nothing. Its checksum needn't stop a forgery.
 - The report counts a partial filter when it's sent, whatever becomes of it.
-- Bytes go where they should remove the most garbage, judged by how many pieces each node says it
-  holds, less those that were marked, or uploaded during marking. Old garbage that's reattached
-  during marking may still be counted. A partial filter is judged by what it should remove from its
-  part.
+- The office counts a node's garbage as the pieces that it says it holds, less those that were
+  marked, or uploaded during marking. Old garbage that's reattached during marking may still be
+  counted.
+- A node's turn gives its table a bit for each marked piece, rounded up to whole bytes and at least
+  one, or as much of that as the budget allows. The search for the first turn starts at node 0.
+- All other bytes go where they should remove the most garbage, which may be the node that has the
+  turn. A partial filter is judged by what it should remove from its part.
 - A node may get no filter in a round, and then discards nothing. A filter stops growing once it's
   expected to miss under 0.01 pieces.
 - A mishandled message has a bit flipped, is cut short, goes to the next node, is held until the

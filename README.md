@@ -8,6 +8,12 @@ round, so later filters catch it. A filter with fewer bits than its node has mar
 partial: it covers only a part of the node, which changes with the hashing. So a small budget still
 cleans a large node, slowly.
 
+The budget goes where it should remove the most garbage, but in rounds 10, 20, 30 and so on, one node
+has a turn and is served first. It's the next by number on which the office counts garbage, wrapping
+round. So if the budget is at least 50, a node that keeps having garbage counted waits at most ten
+rounds for each node in the city, or 80 rounds with eight nodes, until it's sent a filter. A turn is
+used up even if the network mishandles its message.
+
 ## Running it
 
 Build it with `stet build -o tmp/bloomsweep`. With no new submissions, the garbage dwindles:
@@ -31,7 +37,7 @@ garbage that has been garbage ever since the round began. `filters` says how man
 many of those were partial, as in `3 sent (1 partial)`, and what the nodes made of those that
 arrived, including late ones from the round before.
 
-    tmp/bloomsweep --budget 30K --nodes 4 --by-node   # a tight budget, so the nodes take turns
+    tmp/bloomsweep --budget 30K --nodes 4 --by-node   # a tight budget, so some nodes wait
     tmp/bloomsweep --budget 2K --rounds 365           # a thin link, so filters are partial
     tmp/bloomsweep --clock-error 6h --activity 20000  # bad clocks and busy residents
     tmp/bloomsweep --faults 100                       # no filter arrives properly
@@ -146,11 +152,11 @@ rule out a run that never ends, or that runs out of memory.
   Tests show that a node discards the garbage that its filter doesn't keep, that filters make as few
   mistakes as theory says, and that a new seed makes different ones.
 - Which pieces are in a partial filter's part: that it's small enough to be useful, and that every
-  piece gets its turn, at even or uneven gaps. The turns come by chance, so none has a deadline.
+  piece is covered in the end, at even or uneven gaps. That comes by chance, so it has no deadline.
 - That the budget is divided well, though it isn't always the best split. On the default city with
-  no new submissions or faults, a year at 2K leaves each node under 3% of its garbage. But no node
-  is sure of a filter: on a small budget, garbage that's reattached every round can draw all the
-  bytes to its own node.
+  no new submissions or faults, a year at 2K leaves each node under 3% of its garbage. On a small
+  budget, garbage that's reattached every round can still draw all the bytes but the turns'.
+- The order of the turns, and the size of the table that a turn gives.
 - That the simulation is as hard as it says: clocks disagree up to the stated error, residents are
   active while the nodes sweep, and the network mishandles its share of the messages.
 - That the options reach the simulation, and that the report adds up and prints its numbers

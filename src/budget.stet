@@ -3,7 +3,7 @@
 // The bytes go out in small steps, each to the node where it should remove the most for its cost.
 // Up to one bit for each live piece, a filter is partial, and each byte of it removes as much as
 // the last. So a node's first step is a whole bit, or as much of that as is left. On a tight
-// budget, the nodes then take turns, where an even split would spend it on headers.
+// budget, only some nodes then get a filter, where an even split would spend it on headers.
 import ./bloom { TableSize, max_table_bytes }
 import ./message { overhead }
 
@@ -16,16 +16,22 @@ pub data Census { live: Size, garbage: Size }
 // A bid to grow a node's table to `size`. Its worth is the garbage that each byte should remove.
 data Bid { node: Size, size: TableSize, worth: F64 }
 
-// Returns the size of each node's table, or none if it gets no message.
-pub fn divide(budget: Size, nodes: [Census]) -> List<TableSize?> {
+// Returns the size of each node's table, or none if it gets no message. The node whose turn it is
+// takes its first step before any bids.
+pub fn divide(budget: Size, nodes: [Census], turn: Size? = none) -> List<TableSize?> {
   claim result.size == nodes.size
   claim result.sum(size => message_size(size)) <= budget
 
   var sizes: List<TableSize?> = List.filled(nodes.size, none)
   var left: Size = budget
+  if turn is some(node) {
+    sizes[node] = next_size(nodes[node], none, left)
+    left -= message_size(sizes[node])
+  }
+
   var bids = Heap<Bid>()
   for node, census in nodes {
-    if next_bid(node, census, none, left) is some(bid) { bids.push(bid, is_better) }
+    if next_bid(node, census, sizes[node], left) is some(bid) { bids.push(bid, is_better) }
   }
 
   while bids.pop(is_better) is some(bid) {
@@ -55,13 +61,17 @@ fn next_bid(node: Size, census: Census, has: TableSize?, left: Size) -> Bid? {
   missed = expected_misses(census, has)
   if missed < negligible_garbage { return none }
 
-  // The first step gives each live piece a bit, and each later one a quarter of a bit more.
-  step = max(census.live.ceil_div(if has is none { 8 } else { 32 }), 1)
-  affordable = message_size(has) + left - overhead
-  size = try TableSize.of(min((has else 0) + step, min(affordable, max_table_bytes)))
+  size = try next_size(census, has, left)
   cost = message_size(size) - message_size(has)
   if cost <= 0 { return none }
   Bid { node, size, worth: (missed - expected_misses(census, size)) / F64(cost) }
+}
+
+// The first step gives each live piece a bit, and each later one a quarter of a bit more.
+fn next_size(census: Census, has: TableSize?, left: Size) -> TableSize? {
+  step = max(census.live.ceil_div(if has is none { 8 } else { 32 }), 1)
+  affordable = message_size(has) + left - overhead
+  TableSize.of(min((has else 0) + step, min(affordable, max_table_bytes)))
 }
 
 fn expected_misses(census: Census, table: TableSize?) -> F64 {

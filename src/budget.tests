@@ -60,3 +60,19 @@ fn garbage_removed(nodes: [Census], sizes: [TableSize?]) -> F64 {
   for i, node in nodes { total += F64(node.garbage) - expected_misses(node, sizes[i]) }
   total
 }
+
+test "a turn buys a bit for each live piece, in whole bytes, or what the budget allows" {
+  (live, size, rest) = each((8000, 1000, some(951)), (8001, 1001, some(950)), (50_000, 2000, none))
+  expect divide(2049, [census(80_000, 9_000_000), census(live, 1)], 1) == [rest, size]
+}
+
+test "a turn needs room for a message, and gets a byte even if nothing is live" {
+  expect divide(each(0, 49), [census(100, 100), census(0, 1)], 1) == [none, none]
+  expect divide(100, [census(100, 100), census(0, 1)], 1) == [1, 1]
+}
+
+test "what a turn leaves is divided as usual, so its node may get more" {
+  nodes = [census(8000, 1_000_000), census(801, 1)]
+  expect divide(1000, nodes) == [951, none] and divide(1000, nodes, 1) == [801, 101]
+  expect divide(2098, [census(3200, 500), census(3200, 500)], each(0, 1)) == [1000, 1000]
+}

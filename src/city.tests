@@ -1,6 +1,7 @@
 import ./catalog { Status }
 import ./marking { Marking }
 import ./office { Plan }
+import ./turns { Turns }
 
 fn at(seconds: Int) -> Moment { Moment.from_seconds(seconds) }
 
@@ -29,7 +30,8 @@ fn small_city(notes_moves: Bool = false) -> City {
 fn City.mark(self) -> List<u8> {
   var marking = Marking(@catalog)
   marking.trace(@catalog, marking.untraced)
-  office.messages(plan, @catalog, marking, @stored_counts())[0]
+  var turns = Turns()
+  office.messages(plan, @catalog, marking, @stored_counts(), edit turns)[0]
 }
 
 fn City.sweep_against(edit self, bytes: [u8]) -> Discards {

@@ -6,6 +6,7 @@ import ./catalog { Catalog }
 import ./marking { Marking }
 import ./message { KeepList, NodeId, Round, Terms }
 import ./node { may_discard }
+import ./turns { Turns }
 
 pub data Plan {
   round: Round,
@@ -18,7 +19,13 @@ pub data Plan {
 
 // Returns the message for each node, which is empty if it gets none. `stored` says how many pieces
 // each node holds.
-pub fn messages(plan: Plan, catalog: Catalog, marking: Marking, stored: [Size]) -> List<List<u8>> {
+pub fn messages(
+  plan: Plan,
+  catalog: Catalog,
+  marking: Marking,
+  stored: [Size],
+  edit turns: Turns,
+) -> List<List<u8>> {
   require marking.untraced == 0
   claim result.size == stored.size
   claim result.sum(bytes => bytes.size) <= plan.budget
@@ -43,7 +50,7 @@ pub fn messages(plan: Plan, catalog: Catalog, marking: Marking, stored: [Size]) 
     Census { live: live[node].size, garbage: stored[node] - live[node].size - spared[node] }
   })
 
-  sizes = budget.divide(plan.budget, census)
+  sizes = budget.divide(plan.budget, census, turns.next(plan.round, census))
   parallel.filled_by(stored.size, node => message_for(plan, u32(node), live[node], sizes[node]))
 }
 

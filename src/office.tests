@@ -18,7 +18,8 @@ fn sample_messages(plan: Plan) -> List<List<u8>> {
   catalog.attach(draft, live)
   var marking = Marking(catalog)
   marking.trace(catalog, 1)
-  messages(plan, catalog, marking, [30, 30, 30])
+  var turns = Turns()
+  messages(plan, catalog, marking, [30, 30, 30], edit turns)
 }
 
 fn decoded(bytes: [u8]) -> KeepList { message.decode(bytes) else panic("it's undamaged") }
@@ -74,7 +75,8 @@ test "the budget is divided by the real garbage, whatever is uploaded during mar
   })
 
   stored: List<Size> = List.filled_by(3, id => catalog.homes.count(home => home == id))
-  expect messages(plan(1, bytes), catalog, marking, stored).map(sent => sent.size)
+  var turns = Turns()
+  expect messages(plan(1, bytes), catalog, marking, stored, edit turns).map(sent => sent.size)
     == budget.divide(bytes, truth).map(size => budget.message_size(size))
 }
 

@@ -13,6 +13,7 @@ import ./network { Delivery, Network }
 import ./node { Verdict }
 import ./office { Plan }
 import ./residents { Percent, Residents }
+import ./turns { Turns }
 
 const ticks_per_phase = 8
 const ticks_per_round = 4 * ticks_per_phase
@@ -60,6 +61,7 @@ pub type Simulation {
   network: Network,
   clock_rng: Rng,
   round: Round = 0,
+  turns: Turns = Turns(),
 
   // For each node, the last round in which it was sent a filter, or had no garbage counted on it.
   last_served: ProofOnly<List<Round>>,
@@ -187,7 +189,7 @@ fn Simulation.send(edit self, plan: Plan, marking: Marking, edit outcomes: [Outc
   }
 
   stored = @city.stored_counts()
-  messages = office.messages(plan, @city.catalog, marking, stored)
+  messages = office.messages(plan, @city.catalog, marking, stored, edit @turns)
   @last_served = proof_only(
     range_list(0, @last_served.size).map(node => {
       is_passed_over = office.counts_garbage(@city.catalog, marking, stored, node)

@@ -306,7 +306,8 @@ test "no node with garbage waits more than ten rounds for each node" (
   budget: FilterBudget,
   faults: Percent,
 ) {
-  var text = "0s upload busy first 0\n0s upload gone last 2\n"
+  // The busy draft is the newest, so marking has passed it by the time it's reopened.
+  var text = "0s upload kept a 1\n0s upload gone b 2\n0s upload busy c 0\n"
   for node, load in loads {
     if load.live > 0 {
       text.add("0s upload kept live{node}{" {node}".repeat(load.live)}\n")
