@@ -114,6 +114,8 @@ is only tested, and so is printing the results. The claims are on `City` in src/
   the network flips a bit, or cuts short, misdirects, delays or drops a message.
 - No two rounds' filters have the same hashing seed.
 - The messages that are sent in a round together never exceed the budget.
+- If the budget is at least 50, a node on which the office keeps counting garbage is sent a filter
+  within ten rounds for each node in the city. The network may still mishandle it.
 - Each round's counts of live pieces and of garbage are true of what each node holds.
 - For `--list`, exactly one move is recorded each time a piece leaves a node or comes back, and none
   otherwise. Each is passed on for printing once, in order of piece.

@@ -21,6 +21,7 @@ data Bid { node: Size, size: TableSize, worth: F64 }
 pub fn divide(budget: Size, nodes: [Census], turn: Size? = none) -> List<TableSize?> {
   claim result.size == nodes.size
   claim result.sum(size => message_size(size)) <= budget
+  claim if turn is some(node) and budget > overhead { result[node] is not none }
 
   var sizes: List<TableSize?> = List.filled(nodes.size, none)
   var left: Size = budget

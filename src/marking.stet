@@ -67,6 +67,9 @@ pub fn Marking.by_node(self, catalog: Catalog, node_count: Size) -> List<List<Pi
 
 // Counts each node's pieces that were uploaded after marking began, and that it missed.
 pub fn Marking.missed_uploads(self, catalog: Catalog, node_count: Size) -> List<Size> {
+  claim result.size == node_count
+  claim every node, count in result { count == @missed_on(catalog, node) }
+
   var counts: List<Size> = List.filled(node_count, 0)
   for piece in @first_upload..catalog.homes.size {
     if @marks.get(piece) != true { counts[catalog.homes[piece]] += 1 }

@@ -42,6 +42,16 @@ pub fn messages(
         })
   }
 
+  // A node with garbage that gets no message is no further from its turn.
+  claim every node, bytes in result {
+    if plan.budget > message.overhead
+        and bytes.is_empty()
+        and counts_garbage(catalog, marking, stored, node) {
+      turns.deadline(node, stored.size, plan.round)
+        <= (old turns).deadline(node, stored.size, plan.round - 1)
+    }
+  }
+
   live = marking.by_node(catalog, stored.size)
 
   // The uploads that marking missed aren't garbage, and no filter could remove them.

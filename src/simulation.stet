@@ -182,6 +182,8 @@ fn Simulation.send(edit self, plan: Plan, marking: Marking, edit outcomes: [Outc
   proved require plan.clock_error == @city.clock_error
   proved require has_no_lists(@city) and @network.delayed.is_empty()
   proved require is_marked_or_recent(@city, marking, plan)
+  proved require @has_turns_in_time(plan.round - 1) and plan.budget == @scenario.budget
+  claim @has_turns_in_time(plan.round)
   claim has_safe_lists(@city, plan)
   claim spares_recent(old @city, @city, plan)
   claim every late in @network.delayed {
@@ -307,12 +309,23 @@ spec fn is_marked_or_recent(city: City, marking: Marking, plan: Plan) -> Bool {
   }
 }
 
-// No sweep is under way, a message that's still in the network is too late for the next round, and
-// no event is left over that would be played in that round with an earlier time.
+// No node's turn is overdue, no sweep is under way, a message that's still in the network is too
+// late for the next round, and no event is left over that would be played in that round with an
+// earlier time.
 pub spec fn Simulation.is_between_rounds(self) -> Bool {
   next_begins = Moment.epoch() + @scenario.interval * (Int(@round) + 1)
-  @has_reached(next_begins) and has_no_lists(@city) and every late in @network.delayed {
-    is_outdated_from(late.bytes, next_begins, @city.clock_error)
+  @has_turns_in_time(@round)
+    and @has_reached(next_begins)
+    and has_no_lists(@city)
+    and every late in @network.delayed {
+      is_outdated_from(late.bytes, next_begins, @city.clock_error)
+    }
+}
+
+// Once `round` has had its messages, each node's turn is due soon enough after it was last served.
+spec fn Simulation.has_turns_in_time(self, round: Int) -> Bool {
+  @scenario.budget < 50 or every node, last in @last_served {
+    @turns.deadline(node, @scenario.nodes, round) <= last + 10 * @scenario.nodes
   }
 }
 
