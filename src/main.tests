@@ -1044,3 +1044,35 @@ test "in a year of Ann's busy draft, Bob's node gets 18 filters and is cleaned" 
     expect stdout.count("Left: junk") < 5
   })
 }
+
+test "a second history is refused, and doesn't replace the first" with scenarios {
+  with_tool(() => {
+    arguments = "--history january.txt --history february.txt --rounds 31 --budget 0 --list"
+    write_file("january.txt", "0s upload ann plan.pdf 0\n1h withdraw ann\n")
+    write_file("february.txt", "31d upload bob map.png 0\n")
+    stderr = "bloomsweep: --history was given twice (see --help)\n"
+    expect run_command(arguments) == CommandResult { exit_code: 2, stderr }
+  })
+}
+
+// The options come from --help, so that any new one is tried too.
+test "every option with a value is refused if it's given twice, and no flag is" with scenarios {
+  with_tool(() => {
+    rows = run_command("--help").stdout.lines().filter(line => line.starts_with("  --"))
+    expect rows.size >= 13
+    for row in rows {
+      (option, placeholder) = row.trim().cut_text("  ").0.cut(' ')
+      if placeholder is none {
+        expect run_command("--history - {option} {option}", input: "").exit_code == 0
+        continue
+      }
+
+      value = if placeholder == "TIME" { "1h" } else { "1" }
+      stderr = "bloomsweep: {option} was given twice (see --help)\n"
+      for second in ["{option} {value}", "{option}=2{value}"] {
+        expect run_command("{option} {value} --by-node {second}")
+          == CommandResult { exit_code: 2, stderr }
+      }
+    }
+  })
+}
