@@ -71,5 +71,7 @@ None.
 - An upload names at least one node, in digits alone.
 - `--submissions`, `--activity` and `--withdrawn` are refused with `--history` even at their default
   values.
+- An option that takes a value is refused if it's given twice, even with the same value. A flag may
+  be repeated.
 - `Not played` writes its count with commas, as the report does. The list's piece and node numbers
   have none.

@@ -13,7 +13,7 @@ import ./simulation { Simulation }
 fn main() -> u8 {
   claim every run(_, _) returned code { result == code }
 
-  chosen = cli.read<Options>("bloomsweep") catch e { return cli.report(e) }
+  chosen = cli.read<Options>("bloomsweep", reject_repeats: true) catch e { return cli.report(e) }
   var recorded: History? = none
   if chosen.history is some(source) {
     recorded = read_history(source.path(), chosen.nodes) catch e {
