@@ -1076,3 +1076,46 @@ test "every option with a value is refused if it's given twice, and no flag is" 
     }
   })
 }
+
+test "a name with terminal codes is refused, and they aren't printed" with scenarios {
+  with_tool(() => {
+    input =
+      "0s upload a plan.pdf 0\n0s upload a \u{1b}[2K\u{1b}[A\u{1b}[Kmap.png 0\n0s withdraw a\n"
+    stderr = "bloomsweep: line 2: it has the control character 0x1b\n"
+    expect run_command("--history - --rounds 0 --list", input: input)
+      == CommandResult { exit_code: 2, stderr }
+  })
+}
+
+test "a history whose lines end in a lone CR isn't taken for one comment" with scenarios {
+  with_tool(() => {
+    write_file("history.txt", "# January\r0s upload ann plan.pdf 0\r1h withdraw ann\r")
+    stderr = "bloomsweep: line 1: it has the control character 0x0d\n"
+    expect run_command("--history history.txt --list") == CommandResult { exit_code: 2, stderr }
+  })
+}
+
+test "odd names with no control character are listed as they're written" with scenarios {
+  with_tool(() => {
+    arguments = "--history history.txt --nodes 2 --rounds 0 --list"
+    history = [
+      "#\tOdd names, with no control character.\r\n",
+      "0s\tupload zoë scans\\plan.pdf 0\r\n",
+      "0s upload zoë Łódź\u{a0}€.png 1\r\n",
+      "0s withdraw zoë\r\n",
+    ].join("")
+    write_file("history.txt", history)
+    stdout = """
+      Start: 2 pieces on 2 nodes, 2 of them garbage.
+      Budget: 200,000 bytes a round.
+
+      round            live  bytes sent   discarded     garbage      missed  filters
+
+      Left: scans\\plan.pdf piece 1, node 0
+      Left: Łódź\u{a0}€.png piece 1, node 1
+      No live piece was discarded.
+
+      """
+    expect run_command(arguments) == CommandResult { stdout }
+  })
+}
