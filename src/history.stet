@@ -92,6 +92,8 @@ pub fn Parser.new(nodes: NodeCount) -> Parser { Parser { nodes } }
 
 // Takes the next line, without its ending.
 pub fn Parser.add_line(edit self, line: [u8]) {
+  claim if succeeds { has_no_controls(line) }
+
   @line_number += 1
   words = line.split_in(blanks).filter(word => not word.is_empty())
   if words.is_empty() or words[0].starts_with("#") { return }
@@ -193,3 +195,12 @@ fn Parser.node(self, word: [u8]) -> NodeId {
 }
 
 fn Parser.bad_line(self, reason: LogLine) -> BadLine { BadLine { number: @line_number, reason } }
+
+// A tab isn't counted. U+0080 to U+009F are c2 80 to c2 9f in UTF-8.
+spec fn has_no_controls(bytes: [u8]) -> Bool {
+  every at, byte in bytes {
+    (byte >= 32 or byte == '\t')
+      and byte != 127
+      and not (byte == 0xc2 and bytes.get(at + 1) is some(0x80..=0x9f))
+  }
+}

@@ -113,3 +113,19 @@ test "a time is written as for --interval" {
     expect parse_time(wrong) is none
   }
 }
+
+test "any byte or pair in a name is refused if it's a control character, and else kept" {
+  for first in 0..256 {
+    for second in 0..256 {
+      name = [u8(first), u8(second)]
+      if name.has(' ') or name.has('\t') { continue }
+      var parser = Parser(1)
+      if name.utf8_lossy().char_list().any(c => Int(c) is 0..=31 | 127..=0x9f) {
+        expect parser.add_line(concat(["0s upload a ", name, " 0"])) fails BadLine { number: 1, .. }
+      } else {
+        parser.add_line(concat(["0s upload a ", name, " 0"]))
+        expect parser.history.files[0].name == name
+      }
+    }
+  }
+}
