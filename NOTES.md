@@ -21,6 +21,7 @@ None.
 11. A reopened draft has exactly the files that it had when it was withdrawn.
 12. If the budget is at least 50, a node on which the office keeps counting garbage is sent a filter
     within ten rounds for each node in the city.
+13. Nothing that the program prints carries a control character from a history.
 
 ## Other rules
 - An open draft's attachments are live.
@@ -68,6 +69,9 @@ None.
   one is malformed, as is one that's finer than a microsecond.
 - Only spaces and tabs separate a history's words. Names are compared and listed byte for byte, and
   needn't be UTF-8. A byte-order mark at the start is ignored.
+- A control character is a byte from 0 to 31 except tab, byte 127, or U+0080 to U+009F in UTF-8, even
+  among bytes that aren't UTF-8. A CR counts unless an LF follows it, even at the end of the file.
+  The refusal gives the code of the line's first one, whatever else is wrong with the line.
 - An upload names at least one node, in digits alone.
 - `--submissions`, `--activity` and `--withdrawn` are refused with `--history` even at their default
   values.

@@ -67,6 +67,7 @@ first word begins with `#`. A time is written as for `--interval`, counts from t
 office's clock, and can't be before the previous one. Round n has the events from n intervals up to,
 but not including, n + 1. Earlier ones make the city that `Start:` describes, and any after the last
 round are only counted. The whole history is checked first, and its first bad line is reported.
+Lines end in LF or CRLF, and one with any other control character but a tab is bad, even a comment.
 
 `--list` names each piece that a round discards or that's uploaded again, and then the garbage
 that's left. Its lines go by the files' order of upload, then by piece, then as they happened.
@@ -117,6 +118,8 @@ is only tested, and so is printing the results. The claims are on `City` in src/
 - If the budget is at least 50, a node on which the office keeps counting garbage is sent a filter
   within ten rounds for each node in the city. The network may still mishandle it.
 - Each round's counts of live pieces and of garbage are true of what each node holds.
+- A history's line is refused if it has a control character other than a tab. This claim is on
+  `Parser.add_line` in src/history.stet. That the refusal doesn't print it is only tested.
 - For `--list`, exactly one move is recorded each time a piece leaves a node or comes back, and none
   otherwise. Each is passed on for printing once, in order of piece.
 - The pieces that are passed on for `Left` are just those that are on their nodes and aren't live,

@@ -12,7 +12,7 @@ import ./catalog { Attachment, Status, SubmissionId }
 import ./city { City, NodeCount }
 import ./message { NodeId }
 
-type Name = List<u8>  // It's any word, so it needn't be UTF-8.
+type Name = List<u8>  // It's any word with no control character, and needn't be UTF-8.
 
 data File { name: Name, pieces: Attachment }
 
@@ -95,6 +95,10 @@ pub fn Parser.add_line(edit self, line: [u8]) {
   claim if succeeds { has_no_controls(line) }
 
   @line_number += 1
+  if first_control(line) is some(code) {
+    fail @bad_line("it has the control character 0x{code.hex(2)}")
+  }
+
   words = line.split_in(blanks).filter(word => not word.is_empty())
   if words.is_empty() or words[0].starts_with("#") { return }
 
@@ -115,6 +119,16 @@ pub fn Parser.add_line(edit self, line: [u8]) {
 pub fn Parser.finish(take self) -> History { take @history }
 
 const blanks = ascii_set(" \t")
+
+// Returns the code of the first control character that isn't a tab. The line needn't be UTF-8.
+fn first_control(line: [u8]) -> u8? {
+  for at, byte in line {
+    if byte is 0..=8 | 10..=31 | 127 { return byte }
+    if byte == 0xc2 and line.get(at + 1) is some(next) and 0x80 <= next <= 0x9f { return next }
+  }
+
+  none
+}
 
 fn Parser.time(self, word: [u8]) -> Duration {
   time = parse_time(word)

@@ -43,8 +43,8 @@ test "blank lines and comments are skipped, and runs of spaces and tabs separate
   expect parse("") == History {}
 }
 
-test "a name is any word" {
-  name: List<u8> = each(['#', 'x'], ['a', 0x0c, 'b'], ['a', '\r', 'b'], [0xc2, 0xa0], [0xe9])
+test "a name is any word with no control character" {
+  name: List<u8> = each(['#', 'x'], ['a', 0x85, 'b'], ['a', 0xc2], [0xc2, 0xa0], [0xe9])
   history = parse(concat(["0s upload ", name, " ", name, " 0\n0s attach ", name, " ", name]))
   expect history.files.map(file => file.name) == [name]
   expect history.events.map(event => event.draft) == [0, 0]

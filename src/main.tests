@@ -1120,28 +1120,26 @@ test "odd names with no control character are listed as they're written" with sc
   })
 }
 
-type Control = Int where 0 <= it <= 0x9f, it is 0..=8 | 11..=31 | 127..=0x9f
-
-test "a control character is refused wherever it is in a history, and never printed" (
-  code: Control,
-  place: u16,
-) with scenarios {
+test "a control character is refused wherever it is in a history, and never printed"
+    with scenarios {
   with_tool(() => {
-    history = "0s upload ann plan 0\r\n # zoë\n\n\t1h withdraw ann".char_list()
-    at = Int(place) % (history.size + 1)
-    (before, after) =
-      (history[..at].map(c => "{c}").join(""), history[at..].map(c => "{c}").join(""))
-    control = Char.of(u32(code)) else panic("it's a character")
-    result = run_command("--history - --rounds 0 --list", input: "{before}{control}{after}")
-    if control == '\r' and after.starts_with("\n") and not before.ends_with("\r") {
-      expect result.exit_code == 0  // It has made a CRLF.
-      return
-    }
+    history = "0s upload a f 0\r\n # b\n\n\t1h withdraw a"
+    at = each(0..=history.size)
+    (before, after) = (history[..at], history[at..])
+    for code in 0..=0x9f {
+      if code is '\t' | '\n' | 32..=126 { continue }
+      control = Char.of(u32(code)) else panic("it's a character")
+      result = run_command("--history - --rounds 0 --list", input: "{before}{control}{after}")
+      if control == '\r' and after.starts_with("\n") and not before.ends_with("\r") {
+        expect result.exit_code == 0  // It has made a CRLF.
+        continue
+      }
 
-    // In a CRLF, it leaves the CR as the line's first control character.
-    first = if before.ends_with("\r") { 13 } else { code }
-    stderr =
-      "bloomsweep: line {before.count("\n") + 1}: it has the control character 0x{first.hex(2)}\n"
-    expect result == CommandResult { exit_code: 2, stderr }
+      // If it has split a CRLF, the CR is the line's first control character.
+      first = if before.ends_with("\r") { 13 } else { code }
+      problem = "it has the control character 0x{first.hex(2)}"
+      stderr = "bloomsweep: line {before.count("\n") + 1}: {problem}\n"
+      expect result == CommandResult { exit_code: 2, stderr }
+    }
   })
 }
