@@ -1143,3 +1143,20 @@ test "a control character is refused wherever it is in a history, and never prin
     }
   })
 }
+
+test "nearby seeds leave other pieces, and seed 1 leaves as many as ever" with scenarios {
+  with_tool(() => {
+    arguments = "--history history.txt --nodes 1 --budget 2549 --faults 0 --list"
+    uploads = List.filled_by(20_000, i => "0s upload city a{i} 0\n0s upload bob b{i} 0\n")
+    write_file("history.txt", uploads.join("") + "0s withdraw bob\n")
+    var left = List<Set<Text>>()
+    for seed in 1..=10 {
+      lines = run_command("{arguments} --seed {seed}").stdout.lines()
+      pieces = Set.of(lines.filter(line => line.starts_with("Left")).map(line => "{line}"))
+      for earlier in left { expect earlier.intersection(pieces).size < 40 }
+      left.push(pieces)
+    }
+
+    expect left[0].size == 511 and left.all(pieces => pieces.size > 400)
+  })
+}
