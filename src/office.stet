@@ -97,6 +97,12 @@ pub proof fn hashing_changes(a: Plan, b: Plan) {
   claim a.hash_seed() != b.hash_seed()
 }
 
+// Two runs whose seeds differ only in their low 32 bits share no hashing, in any of their rounds.
+pub proof fn seeds_share_no_hashing(a: Plan, b: Plan) {
+  require a.seed != b.seed, a.seed >> 32 == b.seed >> 32
+  claim a.hash_seed() != b.hash_seed()
+}
+
 // Whether a node's clock may show `clock` when the office's shows `time`.
 spec fn may_show(plan: Plan, time: Moment, clock: Moment) -> Bool {
   (clock.micros() - time.micros()).abs() <= plan.clock_error.micros()

@@ -85,3 +85,17 @@ test "the same pieces get other bits in the next round" {
   second = decoded(sample_messages(plan(2, 1000))[0]).filter
   expect first.bits.size == second.bits.size and first.bits != second.bits
 }
+
+test "seeds that are a bit or a step apart share no hashing in a year of rounds" (seed: u64) {
+  var seeds = Set.of([seed, seed +% 1, seed -% 1, ~seed])
+  for bit in 0..64 { seeds.add(seed ^ (u64(1) << bit)) }
+
+  var hashings = Set<u64>()
+  for other in seeds {
+    for round in 1..=365 {
+      hashings.add(Plan { ..plan(u32(round), 0), seed: other }.hash_seed())
+    }
+  }
+
+  expect hashings.size == 365 * seeds.size
+}
