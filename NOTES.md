@@ -13,6 +13,7 @@ None.
 4. An outdated filter deletes nothing.
 5. A round's messages together never exceed the byte budget.
 6. The hashing changes each round, so garbage that one filter kept by mistake can be caught later.
+   Different seeds hash independently, in every round.
 7. The report gives the garbage that's really on the nodes.
 8. A filter deletes nothing outside the part that it covers.
 9. These rules hold for any history, just as for a made-up city.

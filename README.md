@@ -113,7 +113,8 @@ is only tested, and so is printing the results. The claims are on `City` in src/
   its draft has been withdrawn by then. So is every piece of a draft that's reopened in the round.
 - A node only sweeps against a filter that's addressed to it and is from the current round, whether
   the network flips a bit, or cuts short, misdirects, delays or drops a message.
-- No two rounds' filters have the same hashing seed.
+- No two rounds' filters have the same hashing seed. Nor do any two filters from runs with different
+  `--seed`s below 4,294,967,296.
 - The messages that are sent in a round together never exceed the budget.
 - If the budget is at least 50, a node on which the office keeps counting garbage is sent a filter
   within ten rounds for each node in the city. The network may still mishandle it.
@@ -156,6 +157,7 @@ rule out a run that never ends, or that runs out of memory.
 - That anything is collected at all, since a node that never discarded would keep every rule above.
   Tests show that a node discards the garbage that its filter doesn't keep, that filters make as few
   mistakes as theory says, and that a new seed makes different ones.
+- That different `--seed`s leave unrelated garbage, and that larger ones share no hashing either.
 - Which pieces are in a partial filter's part: that it's small enough to be useful, and that every
   piece is covered in the end, at even or uneven gaps. That comes by chance, so it has no deadline.
 - That the budget is divided well, though it isn't always the best split. On the default city with

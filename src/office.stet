@@ -1,5 +1,6 @@
 // Turns a finished marking into the round's messages.
 import parallel
+import splitmix
 import ./bloom { PieceId, TableSize }
 import ./budget { Census }
 import ./catalog { Catalog }
@@ -90,7 +91,11 @@ pub fn Plan.terms(self) -> Terms {
   Terms { round: @round, spare_from: @began - @clock_error, expires: @next_begins - @clock_error }
 }
 
-pub fn Plan.hash_seed(self) -> u64 { @seed +% u64(@round) }
+pub fn Plan.hash_seed(self) -> u64 { hash_base(@seed) +% u64(@round) }
+
+// A run's rounds count their hashing from this. A round has 32 bits, so neighboring seeds' bases
+// are 2^32 apart. The seed's top half doesn't fit above that, and is mixed in. Seed 1's base is 1.
+pub fn hash_base(seed: u64) -> u64 { ((seed -% 1) <<% 32) +% splitmix.mix(seed >> 32) +% 1 }
 
 pub proof fn hashing_changes(a: Plan, b: Plan) {
   require a.seed == b.seed, a.round != b.round

@@ -112,7 +112,7 @@ pub fn Simulation.run_round(edit self) -> List<Outcome> {
     every node: Size {
       if city.keep_list(node) is some(list) {
         list.terms.round == old @round + 1
-          and list.filter.seed == old @scenario.seed +% u64(list.terms.round)
+          and list.filter.seed == office.hash_base(old @scenario.seed) +% u64(list.terms.round)
       }
     }
   }
