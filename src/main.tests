@@ -249,7 +249,11 @@ test "a budget may have a unit" with scenarios {
 table WrongOption | arguments: Str                       | problem: Str {
   no_nodes        | "--nodes 0"                          | "--nodes must be 1 to 4294967295"
   percent         | "--faults 101"                       | "--faults must be 0 to 100"
-  budget          | "--budget=-1"                        | "--budget must be a number of bytes, such as 900, 64K or 2Mi"
+  budget          | "--budget=-1"                        | "--budget must be a number of bytes, such as 900, 64K or 2Mi, and at most 64Pi"
+  huge_budget     | "--budget 65Pi"                      | "--budget must be a number of bytes, such as 900, 64K or 2Mi, and at most 64Pi"
+  huge_interval   | "--list --interval 99999999w"        | "--interval is too large"
+  huge_error      | "--clock-error=99999999w"            | "--clock-error is too large"
+  no_unit         | "--interval 99999999"                | "--interval has to be a length of time, such as 250ms, 30s or 1h30m"
   interval        | "--interval 0s"                      | "--interval: has to be more than 0s"
   clock_error     | "--interval 4s --clock-error 1001ms" | "--clock-error can't be more than a quarter of --interval, or filters could expire unused"
   lone_list       | "--list"                             | "--list needs --history"
@@ -1158,5 +1162,24 @@ test "nearby seeds leave other pieces, and seed 1 leaves as many as ever" with s
     }
 
     expect left[0].size == 511 and left.all(pieces => pieces.size > 400)
+  })
+}
+
+test "a history's time that's too large is said to be" with scenarios {
+  with_tool(() => {
+    stderr = "bloomsweep: line 1: the time 99999999w is too large\n"
+    expect run_command("--history -", input: "99999999w upload ann plan.pdf 0\n")
+      == CommandResult { exit_code: 2, stderr }
+  })
+}
+
+test "--help says that a history's - is only input" with scenarios {
+  with_tool(() => {
+    result = run_command(each("--help", "-h"))
+    expect result.exit_code == 0 and result.stderr == ""
+    expect result.stdout.starts_with("usage: bloomsweep [options]\n")
+    expect result.stdout.lines().has(
+      "  --history FILE       events to play in place of a made-up city (- for standard input)"
+    )
   })
 }
