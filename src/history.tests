@@ -129,3 +129,36 @@ test "any byte or pair in a name is refused if it's a control character, and els
     }
   }
 }
+
+table TimeForm | before: Str | after: Str | unit: Duration {
+  micros       | ""          | "us"       | 1us
+  millis       | "+"         | "ms"       | 1ms
+  seconds      | ""          | ".000s"    | 1s
+  minutes      | "0h"        | "min"      | 1m
+  hours        | "PT"        | "H"        | 1h
+  days         | "P"         | "D"        | 24h
+  weeks        | ""          | "w0s"      | 168h
+  years        | "00"        | "y"        | 8760h
+}
+
+fn refusal_of(time: Str) -> Text? {
+  _ = parse("{time} upload a f 0") catch bad { return "{bad.reason}" }
+  none
+}
+
+test "a time is called too large just when its size is all that's wrong with it" (count: u64) {
+  form = each(TimeForm.all)
+  most = i128((1 << 60) / form.unit.micros())
+  for number in [i128(count) + 1, most, most + 1, (i128(count) + 1) * 1_000_000_000_000_000_000] {
+    time = "{form.before}{number}{form.after}"
+    if number <= most {
+      expect refusal_of(time) is none
+    } else {
+      expect refusal_of(time)?.ends_with(" is too large") == true
+    }
+
+    for wrong in ["{time}x", "-{time}", "{time}1y", "{number}", "{number}001ns", "{number}.5us"] {
+      expect refusal_of(wrong)?.ends_with(" isn't written like 0s, 250ms or 1h30m") == true
+    }
+  }
+}
