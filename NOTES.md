@@ -68,6 +68,8 @@ None.
 - A history's events before round 1 are played while every clock is right.
 - A history's time is anything that `--interval` takes and that's one word, or zero. So a negative
   one is malformed, as is one that's finer than a microsecond.
+- A time that's well written is refused as `too large`, in a history or an option, if it's over 2^60
+  microseconds (about 36,558 years), or has a number of 2^64 or more.
 - Only spaces and tabs separate a history's words. Names are compared and listed byte for byte, and
   needn't be UTF-8. A byte-order mark at the start is ignored.
 - A control character is a byte from 0 to 31 except tab, byte 127, or U+0080 to U+009F in UTF-8, even

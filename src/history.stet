@@ -7,10 +7,10 @@
 //   TIME reopen DRAFT
 //
 // Drafts and pieces are numbered as they appear, which is how the catalog will number them.
-import cli
 import ./catalog { Attachment, Status, SubmissionId }
 import ./city { City, NodeCount }
 import ./message { NodeId }
+import ./times
 
 type Name = List<u8>  // It's any word with no control character, and needn't be UTF-8.
 
@@ -131,24 +131,17 @@ fn first_control(line: [u8]) -> u8? {
 }
 
 fn Parser.time(self, word: [u8]) -> Duration {
-  time = parse_time(word)
-    else fail @bad_line("the time {word.utf8_lossy()} isn't written like 0s, 250ms or 1h30m")
+  text = word.utf8_lossy()
+  time = times.parse(text) else {
+    if times.is_too_large(text) { fail @bad_line("the time {text} is too large") }
+    fail @bad_line("the time {text} isn't written like 0s, 250ms or 1h30m")
+  }
+
   if @history.events.last() is some(previous) and time < previous.time {
-    fail @bad_line("the time {word.utf8_lossy()} is before the previous event's")
+    fail @bad_line("the time {text} is before the previous event's")
   }
 
   time
-}
-
-data TimeOperand { time: Duration }
-
-TimeOperand is cli.Cli { time as "TIME" }
-
-// This reads it just as `--interval` is read. `time.parse_duration` would also take a negative
-// time, and round off one that's finer than a microsecond.
-fn parse_time(word: [u8]) -> Duration? {
-  operand = cli.parse<TimeOperand>("bloomsweep", ["--", try word.utf8()]) catch _ { return none }
-  operand.time
 }
 
 fn Parser.verb(self, words: [[u8]]) -> Verb {

@@ -106,14 +106,6 @@ test "the first bad line is refused with its number and the reason" {
   panic("it was accepted")
 }
 
-test "a time is written as for --interval" {
-  (word, time) = each(("0", 0s), ("1.5h", 90m), ("1000ns", 1us), ("P1D", 24h), ("1y", 8760h))
-  expect parse_time(word) == time
-  for wrong in ["-1s", "1500ns", "1m1h", "1H", "40000y", "--help"] {
-    expect parse_time(wrong) is none
-  }
-}
-
 test "any byte or pair in a name is refused if it's a control character, and else kept" {
   for first in 0..256 {
     for second in 0..256 {

@@ -48,7 +48,7 @@ pub ByteCount is Shown {
 }
 
 pub ByteCount is FromText {
-  misfit = "must be a number of bytes, such as 900, 64K or 2Mi"
+  misfit = "must be a number of bytes, such as 900, 64K or 2Mi, and at most 64Pi"
 
   fn read(text: Str) -> ByteCount? {
     ByteCount { bytes: try Size.of(try settings.SizeBase.decimal.parse_size(text)) }
