@@ -72,8 +72,8 @@ None.
   microseconds (about 36,558 years), or has a number of 2^64 or more.
 - Only spaces and tabs separate a history's words. Names are compared and listed byte for byte, and
   needn't be UTF-8. A byte-order mark at the start is ignored.
-- A control character is a byte from 0 to 31 except tab, byte 127, or U+0080 to U+009F in UTF-8, even
-  among bytes that aren't UTF-8. A CR counts unless an LF follows it, even at the end of the file.
+- A control character is a byte from 0 to 31 except tab, byte 127, or U+0080 to U+009F in UTF-8,
+  even among bytes that aren't UTF-8. A CR counts unless an LF follows it, even at the file's end.
   The refusal gives the code of the line's first one, whatever else is wrong with the line.
 - An upload names at least one node, in digits alone.
 - `--submissions`, `--activity` and `--withdrawn` are refused with `--history` even at their default

@@ -8,11 +8,11 @@ round, so later filters catch it. A filter with fewer bits than its node has mar
 partial: it covers only a part of the node, which changes with the hashing. So a small budget still
 cleans a large node, slowly.
 
-The budget goes where it should remove the most garbage, but in rounds 10, 20, 30 and so on, one node
-has a turn and is served first. It's the next by number on which the office counts garbage, wrapping
-round. So if the budget is at least 50, a node that keeps having garbage counted waits at most ten
-rounds for each node in the city, or 80 rounds with eight nodes, until it's sent a filter. A turn is
-used up even if the network mishandles its message.
+The budget goes where it should remove the most garbage, but in rounds 10, 20, 30 and so on, one
+node has a turn and is served first. It's the next by number on which the office counts garbage,
+wrapping round. So if the budget is at least 50, a node that keeps having garbage counted is sent a
+filter within ten rounds for each node in the city, which is 80 rounds with eight nodes. A turn is
+used up even if the network mishandles its message, and one filter may not clean the whole node.
 
 ## Running it
 
@@ -114,7 +114,7 @@ is only tested, and so is printing the results. The claims are on `City` in src/
 - A node only sweeps against a filter that's addressed to it and is from the current round, whether
   the network flips a bit, or cuts short, misdirects, delays or drops a message.
 - No two rounds' filters have the same hashing seed. Nor do any two filters from runs with different
-  `--seed`s below 4,294,967,296.
+  `--seed`s below 4,294,967,296, by `seeds_share_no_hashing` in src/office.stet.
 - The messages that are sent in a round together never exceed the budget.
 - If the budget is at least 50, a node on which the office keeps counting garbage is sent a filter
   within ten rounds for each node in the city. The network may still mishandle it.
@@ -162,7 +162,7 @@ rule out a run that never ends, or that runs out of memory.
   piece is covered in the end, at even or uneven gaps. That comes by chance, so it has no deadline.
 - That the budget is divided well, though it isn't always the best split. On the default city with
   no new submissions or faults, a year at 2K leaves each node under 3% of its garbage. On a small
-  budget, garbage that's reattached every round can still draw all the bytes but the turns'.
+  budget, garbage that's reattached every round can still draw all the bytes that the turns leave.
 - The order of the turns, and the size of the table that a turn gives.
 - That the simulation is as hard as it says: clocks disagree up to the stated error, residents are
   active while the nodes sweep, and the network mishandles its share of the messages.
