@@ -4,6 +4,28 @@ import ./simulation { sabotage }
 
 fn with_tool(scene: fn()) { scenarios.run(main, autostart: false, scene) }
 
+// The history is on standard input if the arguments have `--history -`, and else in history.txt.
+fn run_with_history(arguments: Str, history: Str) -> CommandResult {
+  if arguments.contains("--history -") { return run_command(arguments, input: history) }
+  if arguments.contains("history.txt") { write_file("history.txt", history) }
+  run_command(arguments)
+}
+
+// Expects a run to succeed, and to print just the report and a final newline.
+fn expect_report(arguments: Str, history: Str = "", report: Str) {
+  with_tool(() => {
+    expect run_with_history(arguments, history) == CommandResult { stdout: "{report}\n" }
+  })
+}
+
+// Expects a run to exit with 2, and to print just the reason, on standard error.
+fn expect_refusal(arguments: Str, history: Str = "", reason: Str) {
+  with_tool(() => {
+    expect run_with_history(arguments, history)
+      == CommandResult { exit_code: 2, stderr: "bloomsweep: {reason}\n" }
+  })
+}
+
 const small_city = "--nodes 2 --submissions 300 --activity 20 --budget 500 --faults 30"
 
 test "a seed gives the same report every time" with scenarios {
@@ -68,9 +90,9 @@ test "with --faults 100, even a lone node gets no filter properly" with scenario
 }
 
 test "a budget under 50 sends nothing" with scenarios {
-  with_tool(() => {
-    arguments = "--nodes 1 --submissions 52 --activity 0 --rounds 2 --budget 49 --faults 0"
-    stdout = """
+  expect_report(
+    "--nodes 1 --submissions 52 --activity 0 --rounds 2 --budget 49 --faults 0",
+    report: """
       Start: 316 pieces on 1 node, 76 of them garbage.
       Budget: 49 bytes a round.
 
@@ -79,16 +101,14 @@ test "a budget under 50 sends nothing" with scenarios {
       2                 240           0           0          76          76  0 sent
 
       No live piece was discarded.
-
-      """
-    expect run_command(arguments) == CommandResult { stdout }
-  })
+      """,
+  )
 }
 
 test "a table with exactly a bit for each marked piece covers the whole node" with scenarios {
-  with_tool(() => {
-    arguments = "--nodes 1 --submissions 52 --activity 0 --rounds 3 --budget 79 --faults 0"
-    stdout = """
+  expect_report(
+    "--nodes 1 --submissions 52 --activity 0 --rounds 3 --budget 79 --faults 0",
+    report: """
       Start: 316 pieces on 1 node, 76 of them garbage.
       Budget: 79 bytes a round.
 
@@ -98,35 +118,28 @@ test "a table with exactly a bit for each marked piece covers the whole node" wi
       3                 240          79          10          17          17  1 sent, 1 accepted
 
       No live piece was discarded.
-
-      """
-    expect run_command(arguments) == CommandResult { stdout }
-  })
+      """,
+  )
 }
 
 test "a small budget isn't spent where there's no garbage" with scenarios {
-  with_tool(() => {
-    arguments = "--submissions 2000 --withdrawn 0 --rounds 2 --budget 60"
-    stdout = """
-      Start: 12,585 pieces on 8 nodes, 0 of them garbage.
-      Budget: 60 bytes a round.
+  expect_report("--submissions 2000 --withdrawn 0 --rounds 2 --budget 60", report: """
+    Start: 12,585 pieces on 8 nodes, 0 of them garbage.
+    Budget: 60 bytes a round.
 
-      round            live  bytes sent   discarded     garbage      missed  filters
-      1              18,717           0           0           0           0  0 sent
-      2              25,190           0           0           0           0  0 sent
+    round            live  bytes sent   discarded     garbage      missed  filters
+    1              18,717           0           0           0           0  0 sent
+    2              25,190           0           0           0           0  0 sent
 
-      No live piece was discarded.
-
-      """
-    expect run_command(arguments) == CommandResult { stdout }
-  })
+    No live piece was discarded.
+    """)
 }
 
 test "whole filters share a budget among busy nodes" with scenarios {
-  with_tool(() => {
-    arguments = "--nodes 3 --submissions 2000 --activity 100 --rounds 3 "
-      + "--budget 6000 --faults 0 --by-node"
-    stdout = """
+  expect_report(
+    "--nodes 3 --submissions 2000 --activity 100 --rounds 3 "
+      + "--budget 6000 --faults 0 --by-node",
+    report: """
       Start: 12,585 pieces on 3 nodes, 2,854 of them garbage.
       Budget: 6,000 bytes a round.
 
@@ -145,38 +158,31 @@ test "whole filters share a budget among busy nodes" with scenarios {
         node 2        1,243         693          18          20           2  1 sent, 1 accepted
 
       No live piece was discarded.
-
-      """
-    expect run_command(arguments) == CommandResult { stdout }
-  })
+      """,
+  )
 }
 
 test "the default city dwindles as README.md shows" with scenarios {
-  with_tool(() => {
-    arguments = "--activity 0 --rounds 6 --faults 10"
-    stdout = """
-      Start: 631,025 pieces on 8 nodes, 142,396 of them garbage.
-      Budget: 200,000 bytes a round.
+  expect_report("--activity 0 --rounds 6 --faults 10", report: """
+    Start: 631,025 pieces on 8 nodes, 142,396 of them garbage.
+    Budget: 200,000 bytes a round.
 
-      round            live  bytes sent   discarded     garbage      missed  filters
-      1             488,629     200,000      87,585      54,811      54,811  8 sent, 6 accepted, 1 misaddressed
-      2             488,629     200,000      27,016      27,795      27,795  8 sent, 7 accepted, 1 damaged
-      3             488,629     200,000      25,017       2,778       2,778  8 sent, 8 accepted
-      4             488,629     200,000       2,079         699         699  8 sent, 7 accepted, 1 misaddressed
-      5             488,629     200,000         574         125         125  8 sent, 8 accepted
-      6             488,629     200,000          83          42          42  8 sent, 7 accepted, 1 damaged
+    round            live  bytes sent   discarded     garbage      missed  filters
+    1             488,629     200,000      87,585      54,811      54,811  8 sent, 6 accepted, 1 misaddressed
+    2             488,629     200,000      27,016      27,795      27,795  8 sent, 7 accepted, 1 damaged
+    3             488,629     200,000      25,017       2,778       2,778  8 sent, 8 accepted
+    4             488,629     200,000       2,079         699         699  8 sent, 7 accepted, 1 misaddressed
+    5             488,629     200,000         574         125         125  8 sent, 8 accepted
+    6             488,629     200,000          83          42          42  8 sent, 7 accepted, 1 damaged
 
-      No live piece was discarded.
-
-      """
-    expect run_command(arguments) == CommandResult { stdout }
-  })
+    No live piece was discarded.
+    """)
 }
 
 test "a table with a byte less is partial, whatever becomes of it" with scenarios {
-  with_tool(() => {
-    arguments = "--nodes 1 --submissions 52 --activity 0 --rounds 6 --budget 78 --faults 100"
-    stdout = """
+  expect_report(
+    "--nodes 1 --submissions 52 --activity 0 --rounds 6 --budget 78 --faults 100",
+    report: """
       Start: 316 pieces on 1 node, 76 of them garbage.
       Budget: 78 bytes a round.
 
@@ -189,17 +195,14 @@ test "a table with a byte less is partial, whatever becomes of it" with scenario
       6                 240          78           0          76          76  1 sent (1 partial), 1 damaged
 
       No live piece was discarded.
-
-      """
-    expect run_command(arguments) == CommandResult { stdout }
-  })
+      """,
+  )
 }
 
 test "two marked pieces too many make a filter partial, in a node's row too" with scenarios {
-  with_tool(() => {
-    arguments =
-      "--nodes 1 --submissions 53 --activity 0 --rounds 2 --budget 79 --faults 100 --by-node"
-    stdout = """
+  expect_report(
+    "--nodes 1 --submissions 53 --activity 0 --rounds 2 --budget 79 --faults 100 --by-node",
+    report: """
       Start: 318 pieces on 1 node, 76 of them garbage.
       Budget: 79 bytes a round.
 
@@ -210,17 +213,15 @@ test "two marked pieces too many make a filter partial, in a node's row too" wit
         node 0          242          79           0          76          76  1 sent (1 partial), 1 damaged
 
       No live piece was discarded.
-
-      """
-    expect run_command(arguments) == CommandResult { stdout }
-  })
+      """,
+  )
 }
 
 test "the smallest filter is partial, and deletes nothing if it's mishandled" with scenarios {
-  with_tool(() => {
-    arguments = "--nodes 1 --submissions 5000 --activity 200 --rounds 5 "
-      + "--budget 50 --faults 100 --seed 7 --clock-error 21600s"
-    stdout = """
+  expect_report(
+    "--nodes 1 --submissions 5000 --activity 200 --rounds 5 "
+      + "--budget 50 --faults 100 --seed 7 --clock-error 21600s",
+    report: """
       Start: 31,412 pieces on 1 node, 6,991 of them garbage.
       Budget: 50 bytes a round.
 
@@ -232,10 +233,8 @@ test "the smallest filter is partial, and deletes nothing if it's mishandled" wi
       5              29,248          50           0       8,449       8,205  1 sent (1 partial)
 
       No live piece was discarded.
-
-      """
-    expect run_command(arguments) == CommandResult { stdout }
-  })
+      """,
+  )
 }
 
 test "a budget may have a unit" with scenarios {
@@ -274,12 +273,8 @@ test "the greatest clock error and the longest run are accepted, and no more" wi
 }
 
 test "a wrong option is refused before any work" with scenarios {
-  with_tool(() => {
-    for wrong in WrongOption.all {
-      expect run_command(wrong.arguments)
-        == CommandResult { exit_code: 2, stderr: "bloomsweep: {wrong.problem} (see --help)\n" }
-    }
-  })
+  wrong = each(WrongOption.all)
+  expect_refusal(wrong.arguments, reason: "{wrong.problem} (see --help)")
 }
 
 test "a lost piece ends the run with that round, and the exit code is 1" {
@@ -327,9 +322,9 @@ test "a single lost piece is enough to fail the run" {
 }
 
 test "a history meets the seed's faults, and its late events are counted" with scenarios {
-  with_tool(() => {
-    arguments = "--history history.txt --rounds 2 --faults 50 --seed 3"
-    history = """
+  expect_report(
+    "--history history.txt --rounds 2 --faults 50 --seed 3",
+    history: """
       0s upload a one 0 1 2 3 4 5 6 7
       0s upload b two 7 7 0
       1h withdraw a
@@ -337,9 +332,8 @@ test "a history meets the seed's faults, and its late events are counted" with s
       1w attach c one
       1w publish c
 
-      """
-    write_file("history.txt", history)
-    stdout = """
+      """,
+    report: """
       Start: 11 pieces on 8 nodes, 8 of them garbage.
       Budget: 200,000 bytes a round.
 
@@ -349,10 +343,8 @@ test "a history meets the seed's faults, and its late events are counted" with s
 
       Not played: 2 events after the last round.
       No live piece was discarded.
-
-      """
-    expect run_command(arguments) == CommandResult { stdout }
-  })
+      """,
+  )
 }
 
 test "an empty history is an empty city" with scenarios {
@@ -373,8 +365,9 @@ test "with no rounds, only the events before round 1 are played" with scenarios 
 }
 
 test "a bad line is refused, even if it wouldn't be played" with scenarios {
-  with_tool(() => {
-    history = """
+  expect_refusal(
+    "--history history.txt --rounds 1",
+    history: """
       # The last two lines are both bad.
       0s upload a f 0
 
@@ -382,11 +375,9 @@ test "a bad line is refused, even if it wouldn't be played" with scenarios {
       9d attach a f
       9d upload b g 8
 
-      """
-    write_file("history.txt", history)
-    expect run_command("--history history.txt --rounds 1")
-      == CommandResult { exit_code: 2, stderr: "bloomsweep: line 5: the draft a is closed\n" }
-  })
+      """,
+    reason: "line 5: the draft a is closed",
+  )
 }
 
 test "a history may name just the nodes that --nodes allows" with scenarios {
@@ -398,26 +389,25 @@ test "a history may name just the nodes that --nodes allows" with scenarios {
 }
 
 test "a history that can't be read is named" with scenarios {
-  with_tool(() => {
-    stderr = "bloomsweep: can't read --history: \"gone.txt\": no such file or folder\n"
-    expect run_command("--history gone.txt") == CommandResult { exit_code: 2, stderr }
-  })
+  expect_refusal(
+    "--history gone.txt",
+    reason: "can't read --history: \"gone.txt\": no such file or folder",
+  )
 }
 
 test "a made-up city's options are refused with a history, even at their defaults" with scenarios {
-  with_tool(() => {
-    (option, value) = each(("--submissions", 100_000), ("--activity", 1000), ("--withdrawn", 25))
-    write_file("history.txt", "0s upload a f 0\n")
-    stderr = "bloomsweep: {option} can't be used with --history (see --help)\n"
-    expect run_command("--history history.txt {option} {value}")
-      == CommandResult { exit_code: 2, stderr }
-  })
+  (option, value) = each(("--submissions", 100_000), ("--activity", 1000), ("--withdrawn", 25))
+  expect_refusal(
+    "--history history.txt {option} {value}",
+    history: "0s upload a f 0\n",
+    reason: "{option} can't be used with --history (see --help)",
+  )
 }
 
 test "the list follows a shared file, and one that's swept and then reused" with scenarios {
-  with_tool(() => {
-    arguments = "--history history.txt --nodes 3 --rounds 3 --faults 0 --list"
-    history = """
+  expect_report(
+    "--history history.txt --nodes 3 --rounds 3 --faults 0 --list",
+    history: """
       # Ann and Bob share a plan. Cy withdraws, and Di later reuses his photo.
       0s   upload ann plan.pdf 0 2 2
       1h   upload cy photo.jpg 2 1
@@ -430,9 +420,8 @@ test "the list follows a shared file, and one that's swept and then reused" with
       3d1h   attach di photo.jpg
       3d2h   publish di
 
-      """
-    write_file("history.txt", history)
-    stdout = """
+      """,
+    report: """
       Start: 6 pieces on 3 nodes, 3 of them garbage.
       Budget: 200,000 bytes a round.
 
@@ -450,16 +439,14 @@ test "the list follows a shared file, and one that's swept and then reused" with
         uploaded again: photo.jpg piece 2, node 1
 
       No live piece was discarded.
-
-      """
-    expect run_command(arguments) == CommandResult { stdout }
-  })
+      """,
+  )
 }
 
 test "a piece's lines go as they happened, after the nodes' rows" with scenarios {
-  with_tool(() => {
-    arguments = "--history - --nodes 2 --rounds 2 --faults 0 --clock-error 0s --by-node --list"
-    input = [
+  expect_report(
+    "--history - --nodes 2 --rounds 2 --faults 0 --clock-error 0s --by-node --list",
+    history: [
       "0s upload a zebra 1 0",
       "0s\tupload\ta\tapple\t0",
       "0s upload a a 1",
@@ -469,8 +456,8 @@ test "a piece's lines go as they happened, after the nodes' rows" with scenarios
       "24h withdraw b",
       "44h attach c zebra",
       "44h attach c zebra",
-    ].join("\r\n")
-    stdout = """
+    ].join("\r\n"),
+    report: """
       Start: 4 pieces on 2 nodes, 4 of them garbage.
       Budget: 200,000 bytes a round.
 
@@ -489,17 +476,15 @@ test "a piece's lines go as they happened, after the nodes' rows" with scenarios
         discarded: apple piece 1, node 0
 
       No live piece was discarded.
-
-      """
-    expect run_command(arguments, input: input) == CommandResult { stdout }
-  })
+      """,
+  )
 }
 
 test "a recent upload waits a round, and what's left comes before what isn't played"
     with scenarios {
-  with_tool(() => {
-    arguments = "--history history.txt --nodes 1 --rounds 2 --faults 0 --clock-error 1h --list"
-    history = """
+  expect_report(
+    "--history history.txt --nodes 1 --rounds 2 --faults 0 --clock-error 1h --list",
+    history: """
       22h59m59s upload a early 0
       23h upload a late 0
       23h withdraw a
@@ -507,9 +492,8 @@ test "a recent upload waits a round, and what's left comes before what isn't pla
       2d23h59m59s withdraw b
       3d upload c never 0
 
-      """
-    write_file("history.txt", history)
-    stdout = """
+      """,
+    report: """
       Start: 2 pieces on 1 node, 2 of them garbage.
       Budget: 200,000 bytes a round.
 
@@ -522,16 +506,14 @@ test "a recent upload waits a round, and what's left comes before what isn't pla
       Left: last piece 1, node 0
       Not played: 1 event after the last round.
       No live piece was discarded.
-
-      """
-    expect run_command(arguments) == CommandResult { stdout }
-  })
+      """,
+  )
 }
 
 test "a file that moves behind marking's back is spared" with scenarios {
-  with_tool(() => {
-    arguments = "--history history.txt --nodes 1 --rounds 1 --faults 0 --clock-error 6h --list"
-    history = """
+  expect_report(
+    "--history history.txt --nodes 1 --rounds 1 --faults 0 --clock-error 6h --list",
+    history: """
       0s upload old moved 0 0
       0s upload old dropped 0
       0s upload new own 0
@@ -539,9 +521,8 @@ test "a file that moves behind marking's back is spared" with scenarios {
       24h10m attach new moved
       24h10m withdraw old
 
-      """
-    write_file("history.txt", history)
-    stdout = """
+      """,
+    report: """
       Start: 4 pieces on 1 node, 0 of them garbage.
       Budget: 200,000 bytes a round.
 
@@ -550,24 +531,21 @@ test "a file that moves behind marking's back is spared" with scenarios {
         discarded: dropped piece 1, node 0
 
       No live piece was discarded.
-
-      """
-    expect run_command(arguments) == CommandResult { stdout }
-  })
+      """,
+  )
 }
 
 test "the list names what partial filters discard, and what they leave" with scenarios {
-  with_tool(() => {
-    arguments = "--history history.txt --nodes 1 --rounds 4 --faults 0 --budget 50 --list"
-    history = """
+  expect_report(
+    "--history history.txt --nodes 1 --rounds 4 --faults 0 --budget 50 --list",
+    history: """
       0s upload kept map 0 0 0 0 0 0 0 0 0 0 0 0
       0s publish kept
       0s upload gone scan 0 0 0 0 0 0 0 0 0 0
       0s withdraw gone
 
-      """
-    write_file("history.txt", history)
-    stdout = """
+      """,
+    report: """
       Start: 22 pieces on 1 node, 10 of them garbage.
       Budget: 50 bytes a round.
 
@@ -588,25 +566,22 @@ test "the list names what partial filters discard, and what they leave" with sce
       Left: scan piece 4, node 0
       Left: scan piece 7, node 0
       No live piece was discarded.
-
-      """
-    expect run_command(arguments) == CommandResult { stdout }
-  })
+      """,
+  )
 }
 
 test "a reopened draft is live again, and another withdrawn one is still swept" with scenarios {
-  with_tool(() => {
-    arguments = "--history history.txt --nodes 3 --rounds 1 --faults 0 --list"
-    history = """
+  expect_report(
+    "--history history.txt --nodes 3 --rounds 1 --faults 0 --list",
+    history: """
       0s upload ann plan.pdf 0 2 2
       0s upload bob map.png 1
       2h withdraw ann
       3h withdraw bob
       5h reopen ann
 
-      """
-    write_file("history.txt", history)
-    stdout = """
+      """,
+    report: """
       Start: 4 pieces on 3 nodes, 1 of them garbage.
       Budget: 200,000 bytes a round.
 
@@ -615,16 +590,14 @@ test "a reopened draft is live again, and another withdrawn one is still swept" 
         discarded: map.png piece 1, node 1
 
       No live piece was discarded.
-
-      """
-    expect run_command(arguments) == CommandResult { stdout }
-  })
+      """,
+  )
 }
 
 test "a reopened draft has its uploaded and attached files, and can take more" with scenarios {
-  with_tool(() => {
-    arguments = "--history - --nodes 2 --rounds 2 --faults 0 --by-node --list"
-    input = """
+  expect_report(
+    "--history - --nodes 2 --rounds 2 --faults 0 --by-node --list",
+    history: """
       0s upload ann plan.pdf 0 1
       1h upload bob map.png 1
       2h attach ann map.png
@@ -636,8 +609,8 @@ test "a reopened draft has its uploaded and attached files, and can take more" w
       44h upload ann photo.jpg 0 0
       45h publish ann
 
-      """
-    stdout = """
+      """,
+    report: """
       Start: 4 pieces on 2 nodes, 0 of them garbage.
       Budget: 200,000 bytes a round.
 
@@ -651,16 +624,14 @@ test "a reopened draft has its uploaded and attached files, and can take more" w
         discarded: note.txt piece 1, node 0
 
       No live piece was discarded.
-
-      """
-    expect run_command(arguments, input: input) == CommandResult { stdout }
-  })
+      """,
+  )
 }
 
 test "a draft that's reopened and withdrawn again leaves all its files as garbage" with scenarios {
-  with_tool(() => {
-    arguments = "--history history.txt --nodes 2 --rounds 1 --faults 0 --list"
-    history = """
+  expect_report(
+    "--history history.txt --nodes 2 --rounds 1 --faults 0 --list",
+    history: """
       0s upload ann plan.pdf 0 1
       1h attach ann plan.pdf
       1h withdraw ann
@@ -674,9 +645,8 @@ test "a draft that's reopened and withdrawn again leaves all its files as garbag
       8h attach cy note.txt
       9h withdraw cy
 
-      """
-    write_file("history.txt", history)
-    stdout = """
+      """,
+    report: """
       Start: 4 pieces on 2 nodes, 4 of them garbage.
       Budget: 200,000 bytes a round.
 
@@ -688,16 +658,14 @@ test "a draft that's reopened and withdrawn again leaves all its files as garbag
         discarded: note.txt piece 1, node 0
 
       No live piece was discarded.
-
-      """
-    expect run_command(arguments) == CommandResult { stdout }
-  })
+      """,
+  )
 }
 
 test "reopening a draft leaves the one that shares its file withdrawn" with scenarios {
-  with_tool(() => {
-    arguments = "--history history.txt --nodes 2 --rounds 2 --faults 0 --list"
-    history = """
+  expect_report(
+    "--history history.txt --nodes 2 --rounds 2 --faults 0 --list",
+    history: """
       0s upload ann plan.pdf 0 1
       1h upload ann map.png 1
       2h attach bob map.png
@@ -705,9 +673,8 @@ test "reopening a draft leaves the one that shares its file withdrawn" with scen
       41h withdraw bob
       42h reopen bob
 
-      """
-    write_file("history.txt", history)
-    stdout = """
+      """,
+    report: """
       Start: 3 pieces on 2 nodes, 0 of them garbage.
       Budget: 200,000 bytes a round.
 
@@ -718,23 +685,20 @@ test "reopening a draft leaves the one that shares its file withdrawn" with scen
         discarded: plan.pdf piece 2, node 1
 
       No live piece was discarded.
-
-      """
-    expect run_command(arguments) == CommandResult { stdout }
-  })
+      """,
+  )
 }
 
 test "a reopen after the last round is only counted" with scenarios {
-  with_tool(() => {
-    arguments = "--history history.txt --nodes 2 --rounds 1 --faults 0 --list"
-    history = """
+  expect_report(
+    "--history history.txt --nodes 2 --rounds 1 --faults 0 --list",
+    history: """
       0s upload ann plan.pdf 0 1
       40h withdraw ann
       2d reopen ann
 
-      """
-    write_file("history.txt", history)
-    stdout = """
+      """,
+    report: """
       Start: 2 pieces on 2 nodes, 0 of them garbage.
       Budget: 200,000 bytes a round.
 
@@ -745,33 +709,29 @@ test "a reopen after the last round is only counted" with scenarios {
       Left: plan.pdf piece 2, node 1
       Not played: 1 event after the last round.
       No live piece was discarded.
-
-      """
-    expect run_command(arguments) == CommandResult { stdout }
-  })
+      """,
+  )
 }
 
 test "a reopened draft that's been published can't be reopened" with scenarios {
-  with_tool(() => {
-    arguments = "--history history.txt"
-    history = """
+  expect_refusal(
+    "--history history.txt",
+    history: """
       0s upload ann plan.pdf 0
       1h withdraw ann
       2h reopen ann
       3h publish ann
       4h reopen ann
 
-      """
-    write_file("history.txt", history)
-    stderr = "bloomsweep: line 5: the draft ann is published\n"
-    expect run_command(arguments) == CommandResult { exit_code: 2, stderr }
-  })
+      """,
+    reason: "line 5: the draft ann is published",
+  )
 }
 
 test "a second reopen is refused, even if it wouldn't be played" with scenarios {
-  with_tool(() => {
-    arguments = "--history history.txt --rounds 1"
-    history = """
+  expect_refusal(
+    "--history history.txt --rounds 1",
+    history: """
       0s upload ann plan.pdf 0
       1h withdraw ann
       2h reopen ann
@@ -779,26 +739,23 @@ test "a second reopen is refused, even if it wouldn't be played" with scenarios 
       # long after the last round
       30d reopen ann
 
-      """
-    write_file("history.txt", history)
-    stderr = "bloomsweep: line 6: the draft ann is already open\n"
-    expect run_command(arguments) == CommandResult { exit_code: 2, stderr }
-  })
+      """,
+    reason: "line 6: the draft ann is already open",
+  )
 }
 
 test "a file can't be reopened" with scenarios {
-  with_tool(() => {
-    arguments = "--history -"
-    input = """
+  expect_refusal(
+    "--history -",
+    history: """
       0s upload ann plan.pdf 0
       1h withdraw ann
       2h reopen ann
       3h reopen plan.pdf
 
-      """
-    stderr = "bloomsweep: line 4: unknown draft plan.pdf\n"
-    expect run_command(arguments, input: input) == CommandResult { exit_code: 2, stderr }
-  })
+      """,
+    reason: "line 4: unknown draft plan.pdf",
+  )
 }
 
 // Names a node once for each piece that an upload puts on it.
@@ -810,9 +767,9 @@ fn busy_days(days: Size, hour: Int) -> Text {
 }
 
 test "a busy draft doesn't keep another node from its turn" with scenarios {
-  with_tool(() => {
-    arguments = "--history history.txt --nodes 2 --rounds 21 --budget 60 --faults 0 --list"
-    history = """
+  expect_report(
+    "--history history.txt --nodes 2 --rounds 21 --budget 60 --faults 0 --list",
+    history: """
       0s upload city a{on(0, 8)}
       0s upload city b{on(1, 8)}
       0s upload ann plan{on(0, 6)}
@@ -820,9 +777,8 @@ test "a busy draft doesn't keep another node from its turn" with scenarios {
       0s withdraw ann
       0s withdraw bob
       {busy_days(21, 1)}
-      """
-    write_file("history.txt", history)
-    stdout = """
+      """,
+    report: """
       Start: 25 pieces on 2 nodes, 9 of them garbage.
       Budget: 60 bytes a round.
 
@@ -859,16 +815,14 @@ test "a busy draft doesn't keep another node from its turn" with scenarios {
       Left: plan piece 5, node 0
       Left: plan piece 6, node 0
       No live piece was discarded.
-
-      """
-    expect run_command(arguments) == CommandResult { stdout }
-  })
+      """,
+  )
 }
 
 test "turns pass over a node with no garbage, and wrap round" with scenarios {
-  with_tool(() => {
-    arguments = "--history history.txt --nodes 4 --rounds 40 --budget 70 --faults 0"
-    history = """
+  expect_report(
+    "--history history.txt --nodes 4 --rounds 40 --budget 70 --faults 0",
+    history: """
       0s upload city a{on(0, 200)}
       0s upload city b{on(1, 9)}
       0s upload city c{on(2, 100)}
@@ -878,9 +832,8 @@ test "turns pass over a node with no garbage, and wrap round" with scenarios {
       0s withdraw ann
       0s withdraw bob
       {busy_days(40, 7)}
-      """
-    write_file("history.txt", history)
-    stdout = """
+      """,
+    report: """
       Start: 476 pieces on 4 nodes, 77 of them garbage.
       Budget: 70 bytes a round.
 
@@ -927,17 +880,15 @@ test "turns pass over a node with no garbage, and wrap round" with scenarios {
       40                399          70           3          70          10  1 sent (1 partial), 1 accepted
 
       No live piece was discarded.
-
-      """
-    expect run_command(arguments) == CommandResult { stdout }
-  })
+      """,
+  )
 }
 
 test "a made-up city's nodes have turns too" with scenarios {
-  with_tool(() => {
-    arguments = "--nodes 3 --submissions 1500 --activity 40 --rounds 20 "
-      + "--budget 400 --faults 30 --by-node"
-    stdout = """
+  expect_report(
+    "--nodes 3 --submissions 1500 --activity 40 --rounds 20 "
+      + "--budget 400 --faults 30 --by-node",
+    report: """
       Start: 9,511 pieces on 3 nodes, 2,094 of them garbage.
       Budget: 400 bytes a round.
 
@@ -1024,10 +975,8 @@ test "a made-up city's nodes have turns too" with scenarios {
         node 2        1,243           0           0          76          67  0 sent
 
       No live piece was discarded.
-
-      """
-    expect run_command(arguments) == CommandResult { stdout }
-  })
+      """,
+  )
 }
 
 test "in a year of Ann's busy draft, Bob's node gets 18 filters and is cleaned" with scenarios {
@@ -1082,34 +1031,32 @@ test "every option with a value is refused if it's given twice, and no flag is" 
 }
 
 test "a name with terminal codes is refused, and they aren't printed" with scenarios {
-  with_tool(() => {
-    input =
-      "0s upload a plan.pdf 0\n0s upload a \u{1b}[2K\u{1b}[A\u{1b}[Kmap.png 0\n0s withdraw a\n"
-    stderr = "bloomsweep: line 2: it has the control character 0x1b\n"
-    expect run_command("--history - --rounds 0 --list", input: input)
-      == CommandResult { exit_code: 2, stderr }
-  })
+  name = "\u{1b}[2K\u{1b}[A\u{1b}[Kmap.png"
+  expect_refusal(
+    "--history - --rounds 0 --list",
+    history: "0s upload a plan.pdf 0\n0s upload a {name} 0\n0s withdraw a\n",
+    reason: "line 2: it has the control character 0x1b",
+  )
 }
 
 test "a history whose lines end in a lone CR isn't taken for one comment" with scenarios {
-  with_tool(() => {
-    write_file("history.txt", "# January\r0s upload ann plan.pdf 0\r1h withdraw ann\r")
-    stderr = "bloomsweep: line 1: it has the control character 0x0d\n"
-    expect run_command("--history history.txt --list") == CommandResult { exit_code: 2, stderr }
-  })
+  expect_refusal(
+    "--history history.txt --list",
+    history: "# January\r0s upload ann plan.pdf 0\r1h withdraw ann\r",
+    reason: "line 1: it has the control character 0x0d",
+  )
 }
 
 test "odd names with no control character are listed as they're written" with scenarios {
-  with_tool(() => {
-    arguments = "--history history.txt --nodes 2 --rounds 0 --list"
-    history = [
+  expect_report(
+    "--history history.txt --nodes 2 --rounds 0 --list",
+    history: [
       "#\tOdd names, with no control character.\r\n",
       "0s\tupload zoë scans\\plan.pdf 0\r\n",
       "0s upload zoë Łódź\u{a0}€.png 1\r\n",
       "0s withdraw zoë\r\n",
-    ].join("")
-    write_file("history.txt", history)
-    stdout = """
+    ].join(""),
+    report: """
       Start: 2 pieces on 2 nodes, 2 of them garbage.
       Budget: 200,000 bytes a round.
 
@@ -1118,10 +1065,8 @@ test "odd names with no control character are listed as they're written" with sc
       Left: scans\\plan.pdf piece 1, node 0
       Left: Łódź\u{a0}€.png piece 1, node 1
       No live piece was discarded.
-
-      """
-    expect run_command(arguments) == CommandResult { stdout }
-  })
+      """,
+  )
 }
 
 test "a control character is refused wherever it is in a history, and never printed"
@@ -1166,11 +1111,11 @@ test "nearby seeds leave other pieces, and seed 1 leaves as many as ever" with s
 }
 
 test "a history's time that's too large is said to be" with scenarios {
-  with_tool(() => {
-    stderr = "bloomsweep: line 1: the time 99999999w is too large\n"
-    expect run_command("--history -", input: "99999999w upload ann plan.pdf 0\n")
-      == CommandResult { exit_code: 2, stderr }
-  })
+  expect_refusal(
+    "--history -",
+    history: "99999999w upload ann plan.pdf 0\n",
+    reason: "line 1: the time 99999999w is too large",
+  )
 }
 
 test "--help says that a history's - is only input" with scenarios {
