@@ -1,9 +1,8 @@
 import ./catalog { Status }
+import ./helpers { at }
 import ./marking { Marking }
 import ./office { Plan }
 import ./turns { Turns }
-
-fn at(seconds: Int) -> Moment { Moment.from_seconds(seconds) }
 
 // Marking begins at second 1,000, and clocks are said to be within a minute.
 const plan = Plan {

@@ -1,6 +1,7 @@
 // Plays generated histories, and judges each round by a model that has no catalog, marks or counts.
 import ./catalog { Submission }
 import ./city { Move }
+import ./helpers { BudgetForAFilter }
 import ./history { parse }
 import ./residents { Percent }
 import ./simulation { Scenario, Simulation }
@@ -159,11 +160,9 @@ const plain = Scenario {
   notes_moves: true,
 }
 
-type SmallBudget = Int where 50 <= it <= 200
-
 test "any history loses nothing live or recent, and its moves and garbage are true" (
   steps: List<Step>,
-  budget: SmallBudget,
+  budget: BudgetForAFilter,
   clock_error: Few,
   faults: Percent,
   seed: u64,

@@ -1,5 +1,6 @@
 // These tests run the real main on a simulated machine.
 import server/scenarios { CommandResult, run_command, write_file }
+import ./helpers { busy_days, on }
 import ./simulation { sabotage }
 
 fn with_tool(scene: fn()) { scenarios.run(main, autostart: false, scene) }
@@ -756,14 +757,6 @@ test "a file can't be reopened" with scenarios {
       """,
     reason: "line 4: unknown draft plan.pdf",
   )
-}
-
-// Names a node once for each piece that an upload puts on it.
-fn on(node: Int, pieces: Size) -> Text { " {node}".repeat(pieces) }
-
-// Ann reopens her draft at this hour of every round, and withdraws it again in the evening.
-fn busy_days(days: Size, hour: Int) -> Text {
-  List.filled_by(days, i => "{i + 1}d{hour}h reopen ann\n{i + 1}d20h withdraw ann\n").join("")
 }
 
 test "a busy draft doesn't keep another node from its turn" with scenarios {

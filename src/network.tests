@@ -1,3 +1,5 @@
+import ./helpers { FewNodes }
+
 test "a sound network delivers each message to its node" {
   var network = Network(random.new(1), 0)
   expect network.carry([[1], [], [2, 3]])
@@ -30,8 +32,6 @@ test "about the stated share of messages is mishandled" {
   sound = network.carry(sent).count(delivery => delivery.bytes == sent[delivery.to])
   expect low <= sent.size - sound <= high
 }
-
-type FewNodes = Int where 1 <= it <= 4
 
 test "no fault leaves a message sound, however many nodes there are" (nodes: FewNodes, seed: u64) {
   var network = Network(random.new(seed), 100)

@@ -1,7 +1,6 @@
 import ./bloom
+import ./helpers { at }
 import ./message { Terms }
-
-fn at(seconds: Int) -> Moment { Moment.from_seconds(seconds) }
 
 // A list for node 7 that spares what's stored from second 100 on, and expires at second 200.
 fn list_of(live: [PieceId], round: Round = 1) -> KeepList {
@@ -109,13 +108,13 @@ test "a sweep ends for good when its list expires" {
   expect node.sweep(10, at(150)).is_empty() and node.held() == [1, 2]
 }
 
-type FewIds = u64 where it < 12
-type FewPieces = Int where 0 <= it <= 3
-type Step = store(FewIds) | sweep(FewPieces)
+type LowId = u64 where it < 12
+type ShortStep = Int where 0 <= it <= 3
+type Step = store(LowId) | sweep(ShortStep)
 
 test "uploads between a sweep's steps make it miss nothing" (
-  held: List<FewIds>,
-  live: List<FewIds>,
+  held: List<LowId>,
+  live: List<LowId>,
   steps: List<Step>,
 ) {
   var node = node_with(held.map(id => u64(id)))

@@ -1,12 +1,7 @@
+import ./helpers { SmallBudget, at }
+
 fn plan(round: Round, budget: Size) -> Plan {
-  Plan {
-    round,
-    began: Moment.from_seconds(1000),
-    next_begins: Moment.from_seconds(2000),
-    clock_error: 30s,
-    budget,
-    seed: 9,
-  }
+  Plan { round, began: at(1000), next_begins: at(2000), clock_error: 30s, budget, seed: 9 }
 }
 
 // Three nodes hold 30 pieces each. Pieces 0 to 39 are live, and 40 to 89 are garbage.
@@ -28,11 +23,7 @@ test "each node gets a list of its own live pieces, with times that allow for it
   for id, bytes in sample_messages(plan(4, 1000)) {
     list = decoded(bytes)
     expect list.node == id
-    expect list.terms == Terms {
-      round: 4,
-      spare_from: Moment.from_seconds(970),
-      expires: Moment.from_seconds(1970),
-    }
+    expect list.terms == Terms { round: 4, spare_from: at(970), expires: at(1970) }
 
     for piece in id..90 by 3 { expect list.filter.keeps(u64(piece)) == (piece < 40) }
   }
@@ -44,14 +35,13 @@ test "small budgets are kept to, and used" {
   expect budget - 50 < spent <= budget
 }
 
-type FewNodes = u32 where it < 3
-type FewDrafts = Int where 0 <= it < 3
-type SmallBudget = Int where 0 <= it <= 300
-type Step = trace_one | upload(draft: FewDrafts, home: FewNodes)
+type OneOfThreeNodes = u32 where it < 3
+type OneOfThreeDrafts = Int where 0 <= it < 3
+type Step = trace_one | upload(draft: OneOfThreeDrafts, home: OneOfThreeNodes)
 
 test "the budget is divided by the real garbage, whatever is uploaded during marking" (
-  live: List<FewNodes>,
-  garbage: List<FewNodes>,
+  live: List<OneOfThreeNodes>,
+  garbage: List<OneOfThreeNodes>,
   before_the_last_trace: List<Step>,
   after_it: List<Step>,
   bytes: SmallBudget,

@@ -1,5 +1,6 @@
 import ./bloom
 import ./city { records }
+import ./helpers { BudgetForAFilter, FewNodes, SmallBudget, busy_days, on }
 import ./history { parse }
 import ./message { KeepList, Terms }
 
@@ -30,9 +31,7 @@ fn Simulation.live_pieces(self) -> Set<Int> {
   live
 }
 
-type FewNodes = Int where 1 <= it <= 4
 type FewVisits = Int where 0 <= it <= 70
-type SmallBudget = Int where 0 <= it <= 400
 
 table Clocks | amount: Duration {
   exact      | 0s
@@ -296,31 +295,28 @@ test "a file that moves to a draft that marking has passed is spared, on any clo
   for piece in 0..3 { expect simulation.city.holds(u32(piece), u64(piece)) }
 }
 
-// A busy node's garbage is reattached during every marking, so it's always counted and never swept.
-data Load { live: FewVisits, garbage: FewVisits, is_busy: Bool }
+type FewPieces = Int where 0 <= it <= 70
 
-type FilterBudget = Int where 50 <= it <= 160
+// A busy node's garbage is reattached during every marking, so it's always counted and never swept.
+data Load { live: FewPieces, garbage: FewPieces, is_busy: Bool }
 
 test "no node with garbage waits more than ten rounds for each node" (
   loads: [Load; 3],
-  budget: FilterBudget,
+  budget: BudgetForAFilter,
   faults: Percent,
 ) {
-  // The busy draft is the newest, so marking has passed it by the time it's reopened.
-  var text = "0s upload kept a 1\n0s upload gone b 2\n0s upload busy c 0\n"
+  // Ann's busy draft is the newest, so marking has passed it by the time it's reopened.
+  var text = "0s upload kept a 1\n0s upload gone b 2\n0s upload ann c 0\n"
   for node, load in loads {
-    if load.live > 0 {
-      text.add("0s upload kept live{node}{" {node}".repeat(load.live)}\n")
-    }
+    if load.live > 0 { text.add("0s upload kept live{node}{on(node, load.live)}\n") }
 
-    draft = if load.is_busy { "busy" } else { "gone" }
+    draft = if load.is_busy { "ann" } else { "gone" }
     if load.garbage > 0 {
-      text.add("0s upload {draft} old{node}{" {node}".repeat(load.garbage)}\n")
+      text.add("0s upload {draft} old{node}{on(node, load.garbage)}\n")
     }
   }
 
-  text.add("0s withdraw gone\n0s withdraw busy\n")
-  for day in 1..=65 { text.add("{day}d1h reopen busy\n{day}d20h withdraw busy\n") }
+  text.add("0s withdraw gone\n0s withdraw ann\n{busy_days(65, 1)}")
 
   var simulation = playing(text, Scenario { ..quiet, budget, faults })
   var waits = [0; 3]
