@@ -3,7 +3,7 @@ import server/scenarios { CommandResult, run_command, write_file }
 import ./helpers { busy_days, on }
 import ./simulation { sabotage }
 
-fn with_tool(scene: fn()) { scenarios.run(main, autostart: false, scene) }
+pub fn with_tool(scene: fn()) { scenarios.run(main, autostart: false, scene) }
 
 // The history is on standard input if the arguments have `--history -`, and else in history.txt.
 fn run_with_history(arguments: Str, history: Str) -> CommandResult {
@@ -13,14 +13,14 @@ fn run_with_history(arguments: Str, history: Str) -> CommandResult {
 }
 
 // Expects a run to succeed, and to print just the report and a final newline.
-fn expect_report(arguments: Str, history: Str = "", report: Str) {
+pub fn expect_report(arguments: Str, history: Str = "", report: Str) {
   with_tool(() => {
     expect run_with_history(arguments, history) == CommandResult { stdout: "{report}\n" }
   })
 }
 
 // Expects a run to exit with 2, and to print just the reason, on standard error.
-fn expect_refusal(arguments: Str, history: Str = "", reason: Str) {
+pub fn expect_refusal(arguments: Str, history: Str = "", reason: Str) {
   with_tool(() => {
     expect run_with_history(arguments, history)
       == CommandResult { exit_code: 2, stderr: "bloomsweep: {reason}\n" }
@@ -238,46 +238,6 @@ test "the smallest filter is partial, and deletes nothing if it's mishandled" wi
   )
 }
 
-test "a budget may have a unit" with scenarios {
-  with_tool(() => {
-    (written, meant) = each(("1", "1 byte"), ("64K", "64,000 bytes"), ("2Mi", "2,097,152 bytes"))
-    result = run_command("--submissions 0 --rounds 0 --budget {written}")
-    expect result.stdout.lines()[1] == "Budget: {meant} a round."
-  })
-}
-
-table WrongOption | arguments: Str                       | problem: Str {
-  no_nodes        | "--nodes 0"                          | "--nodes must be 1 to 4294967295"
-  percent         | "--faults 101"                       | "--faults must be 0 to 100"
-  budget          | "--budget=-1"                        | "--budget must be a number of bytes, such as 900, 64K or 2Mi, and at most 64Pi"
-  huge_budget     | "--budget 65Pi"                      | "--budget must be a number of bytes, such as 900, 64K or 2Mi, and at most 64Pi"
-  huge_interval   | "--list --interval 99999999w"        | "--interval is too large"
-  huge_error      | "--clock-error=99999999w"            | "--clock-error is too large"
-  no_unit         | "--interval 99999999"                | "--interval has to be a length of time, such as 250ms, 30s or 1h30m"
-  interval        | "--interval 0s"                      | "--interval: has to be more than 0s"
-  clock_error     | "--interval 4s --clock-error 1001ms" | "--clock-error can't be more than a quarter of --interval, or filters could expire unused"
-  lone_list       | "--list"                             | "--list needs --history"
-  too_long        | "--rounds 7000000"                   | "--rounds and --interval make a run that's longer than 18,000 years"
-}
-
-test "the greatest clock error and the longest run are accepted, and no more" with scenarios {
-  with_tool(() => {
-    (arguments, exit_code) = each(
-      ("--interval 4s --clock-error 1s", 0),
-      ("--interval 4s --clock-error 1000001us", 2),
-      ("--interval 40000000h --rounds 2", 0),
-      ("--interval 40000000h --rounds 3", 2),
-    )
-
-    expect run_command("--submissions 10 --activity 1 {arguments}").exit_code == exit_code
-  })
-}
-
-test "a wrong option is refused before any work" with scenarios {
-  wrong = each(WrongOption.all)
-  expect_refusal(wrong.arguments, reason: "{wrong.problem} (see --help)")
-}
-
 test "a lost piece ends the run with that round, and the exit code is 1" {
   chosen = Options {
     nodes: 2,
@@ -393,15 +353,6 @@ test "a history that can't be read is named" with scenarios {
   expect_refusal(
     "--history gone.txt",
     reason: "can't read --history: \"gone.txt\": no such file or folder",
-  )
-}
-
-test "a made-up city's options are refused with a history, even at their defaults" with scenarios {
-  (option, value) = each(("--submissions", 100_000), ("--activity", 1000), ("--withdrawn", 25))
-  expect_refusal(
-    "--history history.txt {option} {value}",
-    history: "0s upload a f 0\n",
-    reason: "{option} can't be used with --history (see --help)",
   )
 }
 
@@ -991,38 +942,6 @@ test "in a year of Ann's busy draft, Bob's node gets 18 filters and is cleaned" 
   })
 }
 
-test "a second history is refused, and doesn't replace the first" with scenarios {
-  with_tool(() => {
-    arguments = "--history january.txt --history february.txt --rounds 31 --budget 0 --list"
-    write_file("january.txt", "0s upload ann plan.pdf 0\n1h withdraw ann\n")
-    write_file("february.txt", "31d upload bob map.png 0\n")
-    stderr = "bloomsweep: --history was given twice (see --help)\n"
-    expect run_command(arguments) == CommandResult { exit_code: 2, stderr }
-  })
-}
-
-// The options come from --help, so that any new one is tried too.
-test "every option with a value is refused if it's given twice, and no flag is" with scenarios {
-  with_tool(() => {
-    rows = run_command("--help").stdout.lines().filter(line => line.starts_with("  --"))
-    expect rows.size >= 13
-    for row in rows {
-      (option, placeholder) = row.trim().cut_text("  ").0.cut(' ')
-      if placeholder is none {
-        expect run_command("--history - {option} {option}", input: "").exit_code == 0
-        continue
-      }
-
-      value = if placeholder == "TIME" { "1h" } else { "1" }
-      stderr = "bloomsweep: {option} was given twice (see --help)\n"
-      for second in ["{option} {value}", "{option}=2{value}"] {
-        expect run_command("{option} {value} --by-node {second}")
-          == CommandResult { exit_code: 2, stderr }
-      }
-    }
-  })
-}
-
 test "a name with terminal codes is refused, and they aren't printed" with scenarios {
   name = "\u{1b}[2K\u{1b}[A\u{1b}[Kmap.png"
   expect_refusal(
@@ -1109,15 +1028,4 @@ test "a history's time that's too large is said to be" with scenarios {
     history: "99999999w upload ann plan.pdf 0\n",
     reason: "line 1: the time 99999999w is too large",
   )
-}
-
-test "--help says that a history's - is only input" with scenarios {
-  with_tool(() => {
-    result = run_command(each("--help", "-h"))
-    expect result.exit_code == 0 and result.stderr == ""
-    expect result.stdout.starts_with("usage: bloomsweep [options]\n")
-    expect result.stdout.lines().has(
-      "  --history FILE       events to play in place of a made-up city (- for standard input)"
-    )
-  })
 }
