@@ -1,4 +1,5 @@
-// These tests run the real main on a simulated machine.
+// These tests run the real main on a simulated machine. This file has the report's layout and the
+// exit code for a lost piece, and each main_*.tests has a topic of its own.
 import server/scenarios { CommandResult, run_command, write_file }
 import ./simulation { sabotage }
 

@@ -140,7 +140,7 @@ test "with --faults 100, even a lone node gets no filter properly" with scenario
   })
 }
 
-test "nearby seeds leave other pieces, and seed 1 leaves as many as ever" with scenarios {
+test "nearby seeds leave different pieces, and the default seed leaves just 511" with scenarios {
   with_tool(() => {
     arguments = "--history history.txt --nodes 1 --budget 2549 --faults 0 --list"
     uploads = List.filled_by(20_000, i => "0s upload city a{i} 0\n0s upload bob b{i} 0\n")
