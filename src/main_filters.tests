@@ -140,6 +140,37 @@ test "with --faults 100, even a lone node gets no filter properly" with scenario
   })
 }
 
+test "the largest seed meets every kind of refusal on a faulty network" with scenarios {
+  expect_report(
+    "--nodes 3 --submissions 400 --activity 45 --withdrawn 60 --rounds 4 "
+      + "--budget 600 --faults 60 --seed 18446744073709551615 --by-node",
+    report: """
+      Start: 2,527 pieces on 3 nodes, 1,443 of them garbage.
+      Budget: 600 bytes a round.
+
+      round            live  bytes sent   discarded     garbage      missed  filters
+      1               1,173         600           0       1,660       1,427  3 sent, 2 damaged
+        node 0          624         319           0         913         797  1 sent, 1 damaged
+        node 1          403         205           0         564         474  1 sent
+        node 2          146          76           0         183         156  1 sent, 1 damaged
+      2               1,315         600         457       1,360       1,187  3 sent, 1 accepted, 1 damaged
+        node 0          708         307           0         987         903  1 sent
+        node 1          443         217         457         173         103  1 sent, 1 accepted
+        node 2          164          76           0         200         181  1 sent, 1 damaged
+      3               1,407         600         878         680         461  2 sent, 1 accepted
+        node 0          757         460         878         223          92  1 sent, 1 accepted
+        node 1          475           0           0         241         170  0 sent
+        node 2          175         140           0         216         199  1 sent
+      4               1,540         600           0         840         679  3 sent, 2 damaged, 1 misaddressed, 1 outdated
+        node 0          828         216           0         318         223  1 sent, 1 damaged, 1 misaddressed
+        node 1          525         229           0         286         241  1 sent, 1 damaged
+        node 2          187         155           0         236         215  1 sent, 1 outdated
+
+      No live piece was discarded.
+      """,
+  )
+}
+
 test "nearby seeds leave different pieces, and the default seed leaves just 511" with scenarios {
   with_tool(() => {
     arguments = "--history history.txt --nodes 1 --budget 2549 --faults 0 --list"

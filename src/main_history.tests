@@ -68,6 +68,14 @@ test "a bad line is refused, even if it wouldn't be played" with scenarios {
   )
 }
 
+test "a time that's out of order is reported before a later line's bad node" with scenarios {
+  expect_refusal(
+    "--history - --nodes 2",
+    history: "2h upload ann plan.pdf 0\n1h withdraw ann\n3h upload bob map.png 2\n",
+    reason: "line 2: the time 1h is before the previous event's",
+  )
+}
+
 test "a history may name just the nodes that --nodes allows" with scenarios {
   with_tool(() => {
     (nodes, exit_code) = each((8, 2), (9, 0))

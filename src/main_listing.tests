@@ -108,6 +108,33 @@ test "a recent upload waits a round, and what's left comes before what isn't pla
   )
 }
 
+test "a round has its last microsecond's events, even if its steps don't divide it" with scenarios {
+  expect_report(
+    "--history - --nodes 1 --rounds 1 --interval 63us --clock-error 0s --budget 0 --list",
+    history: """
+      62us upload ann before 0
+      63us upload ann first 0
+      125us upload ann last 0
+      125us withdraw ann
+      126us reopen ann
+
+      """,
+    report: """
+      Start: 1 piece on 1 node, 0 of them garbage.
+      Budget: 0 bytes a round.
+
+      round            live  bytes sent   discarded     garbage      missed  filters
+      1                   0           0           0           3           0  0 sent
+
+      Left: before piece 1, node 0
+      Left: first piece 1, node 0
+      Left: last piece 1, node 0
+      Not played: 1 event after the last round.
+      No live piece was discarded.
+      """,
+  )
+}
+
 test "a file that moves behind marking's back is spared" with scenarios {
   expect_report(
     "--history history.txt --nodes 1 --rounds 1 --faults 0 --clock-error 6h --list",
@@ -163,6 +190,29 @@ test "the list names what partial filters discard, and what they leave" with sce
       Left: scan piece 2, node 0
       Left: scan piece 4, node 0
       Left: scan piece 7, node 0
+      No live piece was discarded.
+      """,
+  )
+}
+
+test "a history may have a byte-order mark, times in any unit and no final newline" with scenarios {
+  expect_report(
+    "--history history.txt --nodes 2 --rounds 1 --faults 0 --budget 2Ki --list",
+    history: """
+      \u{feff}0 upload ann plan.pdf 0 1
+      1.5h upload bob map.png 1
+      90m withdraw ann
+      1d upload bob note.txt 0
+      """,
+    report: """
+      Start: 3 pieces on 2 nodes, 2 of them garbage.
+      Budget: 2,048 bytes a round.
+
+      round            live  bytes sent   discarded     garbage      missed  filters
+      1                   2         101           2           0           0  2 sent, 2 accepted
+        discarded: plan.pdf piece 1, node 0
+        discarded: plan.pdf piece 2, node 1
+
       No live piece was discarded.
       """,
   )
@@ -303,6 +353,43 @@ test "reopening a draft leaves the one that shares its file withdrawn" with scen
       2                   1         101           2           0           0  2 sent, 2 accepted
         discarded: plan.pdf piece 1, node 0
         discarded: plan.pdf piece 2, node 1
+
+      No live piece was discarded.
+      """,
+  )
+}
+
+test "a draft that's reopened mid-sweep gets back what's gone, and later all of it" with scenarios {
+  expect_report(
+    "--history history.txt --nodes 1 --rounds 3 --faults 0 --list",
+    history: """
+      0s upload ann plan.pdf 0 0 0 0
+      1h withdraw ann
+      31h reopen ann
+      40h withdraw ann
+      3d20h reopen ann
+
+      """,
+    report: """
+      Start: 4 pieces on 1 node, 4 of them garbage.
+      Budget: 200,000 bytes a round.
+
+      round            live  bytes sent   discarded     garbage      missed  filters
+      1                   0          50           2           4           0  1 sent, 1 accepted
+        discarded: plan.pdf piece 3, node 0
+        uploaded again: plan.pdf piece 3, node 0
+        discarded: plan.pdf piece 4, node 0
+        uploaded again: plan.pdf piece 4, node 0
+      2                   0          50           4           0           0  1 sent, 1 accepted
+        discarded: plan.pdf piece 1, node 0
+        discarded: plan.pdf piece 2, node 0
+        discarded: plan.pdf piece 3, node 0
+        discarded: plan.pdf piece 4, node 0
+      3                   4           0           0           0           0  0 sent
+        uploaded again: plan.pdf piece 1, node 0
+        uploaded again: plan.pdf piece 2, node 0
+        uploaded again: plan.pdf piece 3, node 0
+        uploaded again: plan.pdf piece 4, node 0
 
       No live piece was discarded.
       """,
