@@ -144,7 +144,7 @@ pub fn Simulation.run_round(edit self) -> List<Outcome> {
   for tick in 2 * ticks_per_phase..ticks_per_round {
     invariant spares_recent(old @city, @city, plan)
     invariant has_no_lists(@city)
-    invariant @has_reached(if tick == ticks_per_round { plan.next_begins } else { plan.began })
+    invariant @has_reached(tick_start(plan, tick))
 
     @pass_tick(plan, tick)
   }
@@ -157,7 +157,7 @@ pub fn Simulation.take_moves(edit self) -> List<Move> { @city.take_moves() }
 
 fn Simulation.mark(edit self, plan: Plan) -> Marking {
   proved require @has_reached(plan.began)
-  claim @has_reached(plan.began)
+  claim @has_reached(tick_start(plan, ticks_per_phase))
   claim is_marked_or_recent(@city, result, plan) and result.untraced == 0
   claim @city.follows(old @city, plan.began)
 
@@ -212,7 +212,7 @@ fn Simulation.send(edit self, plan: Plan, marking: Marking, edit outcomes: [Outc
 fn Simulation.sweep(edit self, plan: Plan, edit outcomes: [Outcome]) {
   proved require plan.clock_error == @city.clock_error and has_safe_lists(@city, plan)
   proved require @has_reached(plan.began)
-  claim @has_reached(plan.began)
+  claim @has_reached(tick_start(plan, 2 * ticks_per_phase))
   claim has_no_lists(@city)
   claim spares_recent(old @city, @city, plan)
 
@@ -242,10 +242,14 @@ fn Simulation.plan(self) -> Plan {
   }
 }
 
+fn tick_length(plan: Plan) -> Duration { (plan.next_begins - plan.began) / ticks_per_round }
+
+// The tick after the last is the next round's first. So if the ticks don't divide the interval
+// evenly, the last one runs on to the round's end.
 fn tick_start(plan: Plan, tick: Size) -> Moment {
   claim result >= plan.began
 
-  plan.began + (plan.next_begins - plan.began) / ticks_per_round * tick
+  if tick == ticks_per_round { plan.next_begins } else { plan.began + tick_length(plan) * tick }
 }
 
 fn Simulation.deliver(edit self, deliveries: [Delivery], time: Moment, edit outcomes: [Outcome]) {
@@ -266,25 +270,20 @@ fn Simulation.deliver(edit self, deliveries: [Delivery], time: Moment, edit outc
 // Moves the clocks, and then plays the tick's part of the history. With no history, the tick's
 // share of the round's residents visit at even intervals.
 fn Simulation.pass_tick(edit self, plan: Plan, tick: Size) {
-  proved require @has_reached(plan.began)
-  claim @has_reached(if tick == ticks_per_round - 1 { plan.next_begins } else { plan.began })
+  proved require tick < ticks_per_round and @has_reached(plan.began)
+  claim @has_reached(tick_start(plan, tick + 1))
   claim @city.follows(old @city, plan.began)
 
   for node in 0..@scenario.nodes { @city.set_clock(u32(node), @draw_clock_offset()) }
 
-  (start, end) = (tick_start(plan, tick), tick_start(plan, tick + 1))
   if edit @history is some(recorded) {
-    // An interval may not divide evenly, so the last tick takes what's left of the round.
-    recorded.play_until(
-      edit @city,
-      if tick == ticks_per_round - 1 { plan.next_begins } else { end },
-    )
+    recorded.play_until(edit @city, tick_start(plan, tick + 1))
     return
   }
 
   visits = (@scenario.activity + ticks_per_round - 1 - tick) / ticks_per_round
   for i in 0..visits {
-    @residents.visit(edit @city, start + (end - start) / visits * i)
+    @residents.visit(edit @city, tick_start(plan, tick) + tick_length(plan) / visits * i)
   }
 }
 

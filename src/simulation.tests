@@ -239,6 +239,18 @@ test "residents visit all through a tick, and not just as it begins" {
   expect 0 == garbage_by[0] < garbage_by[1] < garbage_by[2] < garbage_by[3] == simulation.garbage()
 }
 
+// Round 1 begins at 63us, and each tick lasts 1us but the last, which has 31 more.
+test "residents keep their pace in the last tick, even if it's longer than the others" {
+  scenario = Scenario { ..quiet, submissions: 0, activity: 640, interval: 63us, clock_error: 0s }
+  var simulation = Simulation(scenario)
+  _ = simulation.run_round()
+  fresh_since = [94us, 95us].map(time => {
+    simulation.city.audit(Moment.epoch() + time).sum(held => held.fresh)
+  })
+
+  expect fresh_since[0] > 0 and fresh_since[1] == 0
+}
+
 test "the seed chooses the clocks and the faults too" {
   scenario = Scenario { ..quiet, nodes: 20, submissions: 0, faults: 50 }
   var first = Simulation(scenario), second = Simulation(Scenario { ..scenario, seed: 2 })
