@@ -76,7 +76,7 @@ fn run(edit simulation: Simulation, chosen: Options) -> u8 {
     }
 
     moves = simulation.take_moves()
-    if chosen.list and simulation.history is some(recorded) {
+    if chosen.list and simulation.workload is :recorded(recorded) {
       print_lines(moves, move => report.move_line(recorded, move))
     }
 
@@ -85,7 +85,7 @@ fn run(edit simulation: Simulation, chosen: Options) -> u8 {
   }
 
   Console.print("")
-  if simulation.history is some(recorded) {
+  if simulation.workload is :recorded(recorded) {
     if chosen.list {
       print_lines(simulation.city.garbage(), piece => report.left_line(recorded, piece))
     }

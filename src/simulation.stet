@@ -12,8 +12,9 @@ import ./message { Round }
 import ./network { Delivery, Network }
 import ./node { Verdict }
 import ./office { Plan }
-import ./residents { Percent, Residents }
+import ./residents { Percent }
 import ./turns { Turns }
+import ./workload { Period, Workload }
 
 const ticks_per_phase = 8
 const ticks_per_round = 4 * ticks_per_phase
@@ -56,8 +57,7 @@ pub data Outcome {
 pub type Simulation {
   scenario: Scenario,
   pub readonly city: City,
-  residents: Residents,
-  pub readonly history: History?,  // If there is one, it's played in place of the residents.
+  pub readonly workload: Workload,
   network: Network,
   clock_rng: Rng,
   round: Round = 0,
@@ -78,17 +78,19 @@ pub fn Simulation.new(scenario: Scenario, take history: History? = none) -> Simu
   claim result.scenario == scenario
 
   var city = City(scenario.nodes, scenario.clock_error, scenario.notes_moves)
-  var residents = Residents(random.stream(scenario.seed, 0), scenario.withdrawn)
-  if edit history is some(recorded) {
-    recorded.play_until(edit city, Moment.epoch() + scenario.interval)
-  } else {
-    for _ in 0..scenario.submissions { residents.visit(edit city, Moment.epoch()) }
-  }
+  var workload = Workload(history, random.stream(scenario.seed, 0), scenario.withdrawn)
+  workload.play(edit city, before_round_1(scenario))
 
   network = Network(random.stream(scenario.seed, 1), scenario.faults)
   clock_rng = random.stream(scenario.seed, 2)
   last_served: ProofOnly<List<Round>> = proof_only(List.filled(scenario.nodes, 0))
-  Simulation { scenario, city, residents, history, network, clock_rng, last_served }
+  Simulation { scenario, city, workload, network, clock_rng, last_served }
+}
+
+// The made-up submissions that a city begins with are all made at once.
+fn before_round_1(scenario: Scenario) -> Period {
+  start = Moment.epoch()
+  Period { start, end: start + scenario.interval, visits: scenario.submissions, spread: 0s }
 }
 
 // Returns an Outcome for each node.
@@ -144,7 +146,7 @@ pub fn Simulation.run_round(edit self) -> List<Outcome> {
   for tick in 2 * ticks_per_phase..ticks_per_round {
     invariant spares_recent(old @city, @city, plan)
     invariant has_no_lists(@city)
-    invariant @has_reached(tick_start(plan, tick))
+    invariant @workload.has_reached(tick_start(plan, tick))
 
     @pass_tick(plan, tick)
   }
@@ -156,8 +158,8 @@ pub fn Simulation.run_round(edit self) -> List<Outcome> {
 pub fn Simulation.take_moves(edit self) -> List<Move> { @city.take_moves() }
 
 fn Simulation.mark(edit self, plan: Plan) -> Marking {
-  proved require @has_reached(plan.began)
-  claim @has_reached(tick_start(plan, ticks_per_phase))
+  proved require @workload.has_reached(plan.began)
+  claim @workload.has_reached(tick_start(plan, ticks_per_phase))
   claim is_marked_or_recent(@city, result, plan) and result.untraced == 0
   claim @city.follows(old @city, plan.began)
 
@@ -211,8 +213,8 @@ fn Simulation.send(edit self, plan: Plan, marking: Marking, edit outcomes: [Outc
 
 fn Simulation.sweep(edit self, plan: Plan, edit outcomes: [Outcome]) {
   proved require plan.clock_error == @city.clock_error and has_safe_lists(@city, plan)
-  proved require @has_reached(plan.began)
-  claim @has_reached(tick_start(plan, 2 * ticks_per_phase))
+  proved require @workload.has_reached(plan.began)
+  claim @workload.has_reached(tick_start(plan, 2 * ticks_per_phase))
   claim has_no_lists(@city)
   claim spares_recent(old @city, @city, plan)
 
@@ -267,24 +269,22 @@ fn Simulation.deliver(edit self, deliveries: [Delivery], time: Moment, edit outc
   }
 }
 
-// Moves the clocks, and then plays the tick's part of the history. With no history, the tick's
-// share of the round's residents visit at even intervals.
+// Moves the clocks, and then plays the tick's share of the workload.
 fn Simulation.pass_tick(edit self, plan: Plan, tick: Size) {
-  proved require tick < ticks_per_round and @has_reached(plan.began)
-  claim @has_reached(tick_start(plan, tick + 1))
+  proved require tick < ticks_per_round and @workload.has_reached(plan.began)
+  claim @workload.has_reached(tick_start(plan, tick + 1))
   claim @city.follows(old @city, plan.began)
 
   for node in 0..@scenario.nodes { @city.set_clock(u32(node), @draw_clock_offset()) }
 
-  if edit @history is some(recorded) {
-    recorded.play_until(edit @city, tick_start(plan, tick + 1))
-    return
+  period = Period {
+    start: tick_start(plan, tick),
+    end: tick_start(plan, tick + 1),
+    visits: (@scenario.activity + ticks_per_round - 1 - tick) / ticks_per_round,
+    spread: tick_length(plan),
   }
 
-  visits = (@scenario.activity + ticks_per_round - 1 - tick) / ticks_per_round
-  for i in 0..visits {
-    @residents.visit(edit @city, tick_start(plan, tick) + tick_length(plan) / visits * i)
-  }
+  @workload.play(edit @city, period)
 }
 
 // Mistakes would show at the limits of the error, so half of the clocks are at one of those.
@@ -314,7 +314,7 @@ spec fn is_marked_or_recent(city: City, marking: Marking, plan: Plan) -> Bool {
 pub spec fn Simulation.is_between_rounds(self) -> Bool {
   next_begins = Moment.epoch() + @scenario.interval * (Int(@round) + 1)
   @has_turns_in_time(@round)
-    and @has_reached(next_begins)
+    and @workload.has_reached(next_begins)
     and has_no_lists(@city)
     and every late in @network.delayed {
       is_outdated_from(late.bytes, next_begins, @city.clock_error)
@@ -326,10 +326,6 @@ spec fn Simulation.has_turns_in_time(self, round: Int) -> Bool {
   @scenario.budget < 50 or every node, last in @last_served {
     @turns.deadline(node, @scenario.nodes, round) <= last + 10 * @scenario.nodes
   }
-}
-
-spec fn Simulation.has_reached(self, time: Moment) -> Bool {
-  if @history is some(recorded) { recorded.has_reached(time) } else { true }
 }
 
 spec fn has_no_lists(city: City) -> Bool {

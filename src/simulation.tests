@@ -273,7 +273,7 @@ test "a round has the events up to the next one's start, even if ticks don't div
   var simulation = playing(lines.join("\n"), Scenario { ..quiet, interval, clock_error: 0s })
   expect simulation.city.stored_counts() == [1, 0, 0]
   expect simulation.run_round()[0].holdings == Holdings { live: 3 }
-  expect simulation.history?.unplayed() == 1
+  expect simulation.workload is :recorded(history) and history.unplayed() == 1
 }
 
 test "an event that's beyond the calendar is never played" {
@@ -283,7 +283,7 @@ test "an event that's beyond the calendar is never played" {
     expect simulation.run_round()[0].holdings == Holdings { live: 1 }
   }
 
-  expect simulation.history?.unplayed() == 1
+  expect simulation.workload is :recorded(history) and history.unplayed() == 1
 }
 
 // With two drafts, marking reaches the second at hour 24 and the first 45 minutes later.
