@@ -14,6 +14,7 @@ import ./node { Verdict }
 import ./office { Plan }
 import ./residents { Percent }
 import ./turns { Turns }
+import ./waits { Waits }
 import ./workload { Period, Workload }
 
 const ticks_per_phase = 8
@@ -54,6 +55,13 @@ pub data Outcome {
   holdings: Holdings = Holdings {},
 }
 
+// The office only hands over bytes, so this decodes them as a node would. The report then describes
+// what was really sent, before the network could damage it.
+fn Outcome.note_sent(edit self, bytes: [u8]) {
+  @sent_bytes = bytes.size
+  @was_sent_partial = message.decode(bytes) is some(list) and list.filter.is_partial()
+}
+
 pub type Simulation {
   scenario: Scenario,
   pub readonly city: City,
@@ -62,12 +70,10 @@ pub type Simulation {
   clock_rng: Rng,
   round: Round = 0,
   turns: Turns = Turns(),
-
-  // For each node, the last round in which it was sent a filter, or had no garbage counted on it.
-  last_served: ProofOnly<List<Round>>,
+  waits: Waits,
 }
   claim @city.clock_error == @scenario.clock_error and @city.node_count() == @scenario.nodes
-  claim @last_served.size == @scenario.nodes
+  claim @waits.last_served.size == @scenario.nodes
 
   // Every round has the same budget and clock error, and counts its hashing from the same seed.
   claim every method { @scenario == old @scenario }
@@ -83,8 +89,7 @@ pub fn Simulation.new(scenario: Scenario, take history: History? = none) -> Simu
 
   network = Network(random.stream(scenario.seed, 1), scenario.faults)
   clock_rng = random.stream(scenario.seed, 2)
-  last_served: ProofOnly<List<Round>> = proof_only(List.filled(scenario.nodes, 0))
-  Simulation { scenario, city, workload, network, clock_rng, last_served }
+  Simulation { scenario, city, workload, network, clock_rng, waits: Waits(scenario.nodes) }
 }
 
 // The made-up submissions that a city begins with are all made at once.
@@ -128,7 +133,7 @@ pub fn Simulation.run_round(edit self) -> List<Outcome> {
 
   // A node with garbage gets a filter within ten rounds for each node, if the budget can buy one.
   claim if @scenario.budget >= 50 {
-    every node in 0..@scenario.nodes { @round - @last_served[node] < 10 * @scenario.nodes }
+    every node in 0..@scenario.nodes { @round - @waits.last_served[node] < 10 * @scenario.nodes }
   }
 
   // Each outcome gives the live pieces and the garbage that are really on its node.
@@ -194,20 +199,8 @@ fn Simulation.send(edit self, plan: Plan, marking: Marking, edit outcomes: [Outc
 
   stored = @city.stored_counts()
   messages = office.messages(plan, @city.catalog, marking, stored, edit @turns)
-  @last_served = proof_only(
-    range_list(0, @last_served.size).map(node => {
-      is_passed_over = office.counts_garbage(@city.catalog, marking, stored, node)
-        and messages.get(node)?.size == 0
-      if is_passed_over and @last_served.get(node) is some(last) { last } else { plan.round }
-    })
-  )
-
-  for node, bytes in messages {
-    outcomes[node].sent_bytes = bytes.size
-    outcomes[node].was_sent_partial =
-      message.decode(bytes) is some(list) and list.filter.is_partial()
-  }
-
+  @waits.record(plan.round, messages, @city.catalog, marking, stored)
+  for node, bytes in messages { outcomes[node].note_sent(bytes) }
   @deliver(@network.carry(messages), tick_start(plan, ticks_per_phase), edit outcomes)
 }
 
@@ -323,7 +316,7 @@ pub spec fn Simulation.is_between_rounds(self) -> Bool {
 
 // Once `round` has had its messages, each node's turn is due soon enough after it was last served.
 spec fn Simulation.has_turns_in_time(self, round: Int) -> Bool {
-  @scenario.budget < 50 or every node, last in @last_served {
+  @scenario.budget < 50 or every node, last in @waits.last_served {
     @turns.deadline(node, @scenario.nodes, round) <= last + 10 * @scenario.nodes
   }
 }
