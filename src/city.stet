@@ -5,13 +5,10 @@ import ./bloom { PieceId }
 import ./catalog { Attachment, Catalog, SubmissionId, times_in }
 import ./message { KeepList, NodeId }
 import ./node { Node, Verdict, may_discard }
+import ./references { Discards, Holdings, References }
 
 pub type NodeCount = Int where 1 <= it <= 0xffff_ffff  // A message names its node in 32 bits.
 pub type ClockError = Duration where it >= 0s, "can't be negative"
-
-// This is kept by counting references, apart from marking, so that it can judge the sweeps. Neither
-// the office nor a node ever reads it.
-type Usage = live(holders: Size) | orphaned(since: Moment)
 
 // A piece left its node, or came back to it. Its first upload isn't a move.
 pub data Move { piece: Size, kind: MoveKind }
@@ -37,7 +34,7 @@ pub type City {
   pub readonly clock_error: ClockError,  // the most that a node's clock differs from the office's
   pub readonly notes_moves: Bool,  // It takes time and memory, so it's only done if it's asked for.
   sites: List<Site>,
-  usage: List<Usage> = [],  // for each piece id
+  references: References = References(),
 }
   // No piece of a published submission or an open draft is ever missing from its node.
   claim every piece: Size {
@@ -45,8 +42,7 @@ pub type City {
   }
 
   // The counts that judge the sweeps agree with the catalog.
-  claim @usage.size == @catalog.homes.size
-  claim every piece, usage in @usage { usage.counts(@catalog.holders(piece)) }
+  claim @references.agrees_with(@catalog)
 
   // Each node is in its own place, and its clock is within the stated error.
   claim every id, site in @sites {
@@ -62,14 +58,6 @@ pub type City {
         every id, site in @sites { site.has_noted((old @sites)[id], (old @catalog).homes.size) }
       }
   }
-
-// What a node holds. Garbage is `missed` if it dates from before a round, and otherwise `fresh`.
-pub data Holdings { live: Size = 0, missed: Size = 0, fresh: Size = 0 }
-
-pub fn Holdings.garbage(self) -> Size { @missed + @fresh }
-
-// What a node discarded. The `lost` ones were live, which must never happen.
-pub data Discards { garbage: Size = 0, lost: Size = 0 }
 
 pub fn City.new(nodes: NodeCount, clock_error: ClockError, notes_moves: Bool = false) -> City {
   sites = List.filled_by(nodes, id => Site { node: Node(u32(id)) })
@@ -98,10 +86,10 @@ pub fn City.upload(edit self, draft: SubmissionId, homes: [NodeId], time: Moment
   claim @follows(old self, time)
 
   attachment = @catalog.register(homes)
-  @usage.grow_to(attachment.end, :orphaned(time))
+  @references.register(attachment, time)
   @store(attachment, time)
   @catalog.attach(draft, attachment)
-  add_holder(edit @usage, attachment)
+  @references.add_holder(attachment)
 }
 
 // Attaches a file that was uploaded earlier. Any pieces that have been swept are uploaded again.
@@ -114,7 +102,7 @@ pub fn City.attach(edit self, draft: SubmissionId, attachment: Attachment, time:
 
   @store_again(attachment, time)
   @catalog.attach(draft, attachment)
-  add_holder(edit @usage, attachment)
+  @references.add_holder(attachment)
 }
 
 // Stores an earlier file anew, and notes those of its pieces that had to be uploaded again.
@@ -161,20 +149,6 @@ fn City.store(edit self, attachment: Attachment, time: Moment) {
   }
 }
 
-fn add_holder(edit usage: [Usage], attachment: Attachment) {
-  claim every piece, before in old usage {
-    if attachment.has(piece) {
-      usage[piece].counts(before.holders() + 1)
-    } else {
-      usage[piece] == before
-    }
-  }
-
-  for piece in attachment.first..attachment.end {
-    usage[piece] = if usage[piece] is :live(holders) { :live(holders + 1) } else { :live(1) }
-  }
-}
-
 pub fn City.publish(edit self, draft: SubmissionId) {
   claim every since: Moment { @follows(old self, since) }
 
@@ -187,21 +161,11 @@ pub fn City.withdraw(edit self, draft: SubmissionId, time: Moment) {
   @catalog.withdraw(draft)
   attachments = @catalog.submissions[draft].attachments
   for at, attachment in attachments {
-    invariant every piece, usage in @usage {
-      usage.counts((old @catalog).holders(piece) - times_in(attachments[..at], piece))
+    invariant every piece in 0..@references.piece_count() {
+      @references.counts(piece, (old @catalog).holders(piece) - times_in(attachments[..at], piece))
     }
 
-    for piece in attachment.first..attachment.end {
-      invariant every other, usage in @usage {
-        done = times_in(attachments[..at], other)
-          + if attachment.first <= other < piece { 1 } else { 0 }
-        usage.counts((old @catalog).holders(other) - done)
-      }
-
-      edit usage = @usage[piece]
-      :live(holders) = usage else panic("a draft's pieces are live")
-      usage = if holders > 1 { :live(holders - 1) } else { :orphaned(time) }
-    }
+    @references.remove_holder(attachment, time)
   }
 }
 
@@ -227,11 +191,11 @@ pub fn City.reopen(edit self, draft: SubmissionId, time: Moment) {
 
   @catalog.reopen(draft)
   for at, attachment in attachments {
-    invariant every piece, usage in @usage {
-      usage.counts((old @catalog).holders(piece) + times_in(attachments[..at], piece))
+    invariant every piece in 0..@references.piece_count() {
+      @references.counts(piece, (old @catalog).holders(piece) + times_in(attachments[..at], piece))
     }
 
-    add_holder(edit @usage, attachment)
+    @references.add_holder(attachment)
   }
 }
 
@@ -282,8 +246,7 @@ pub fn City.sweep(edit self, steps_left: Size, time: Moment) -> List<Discards> {
     discarded = site.node.sweep(site.node.unswept.ceil_div(steps_left), site.clock(time))
     if @notes_moves { site.note_discards(discarded) }
 
-    lost = discarded.count(piece => @usage[Int(piece)] is :live(_))
-    Discards { garbage: discarded.size - lost, lost }
+    @references.judge_discards(discarded)
   })
 }
 
@@ -317,7 +280,7 @@ pub fn City.garbage(self) -> List<Size> {
 
   var garbage = List<Size>()
   for piece, home in @catalog.homes {
-    if @usage[piece] is :orphaned(_) and @holds(home, u64(piece)) { garbage.push(piece) }
+    if not @references.is_live(piece) and @holds(home, u64(piece)) { garbage.push(piece) }
   }
 
   garbage
@@ -328,37 +291,11 @@ pub fn City.audit(self, round_began: Moment) -> List<Holdings> {
   claim result.size == @sites.size
   claim every node, holdings in result { @is_described_by(node, holdings) }
 
-  parallel.map(@sites, site => @holdings_of(site.node, round_began))
-}
-
-fn City.holdings_of(self, node: Node, round_began: Moment) -> Holdings {
-  claim result.describes(node.pieces.entry_list(), @catalog)
-
-  var holdings = Holdings {}
-  for piece, _ in node.pieces {
-    match @usage[Int(piece)] {
-      :live(_) => holdings.live += 1
-      :orphaned(since) if since < round_began => holdings.missed += 1
-      :orphaned(_) => holdings.fresh += 1
-    }
-  }
-
-  holdings
+  parallel.map(@sites, site => @references.judge_holdings(site.node.pieces, round_began))
 }
 
 pub fn City.holds(self, node: NodeId, piece: PieceId) -> Bool {
   @sites[node].node.pieces.has(piece)
-}
-
-spec fn Usage.holders(self) -> Int {
-  if self is :live(holders) { holders } else { 0 }
-}
-
-spec fn Usage.counts(self, expected: Int) -> Bool {
-  match self {
-    :live(holders) => holders == expected and expected > 0
-    :orphaned(_) => expected == 0
-  }
 }
 
 // When a piece was last stored, by its node's clock. It's none if the node doesn't have the piece.
@@ -456,9 +393,4 @@ pub spec fn City.follows(self, earlier: City, since: Moment) -> Bool {
 // Whether `holdings` says how many of a node's pieces are live, and how many are garbage.
 pub spec fn City.is_described_by(self, node: Size, holdings: Holdings) -> Bool {
   node < @sites.size and holdings.describes(@sites[node].node.pieces.entry_list(), @catalog)
-}
-
-spec fn Holdings.describes(self, pieces: [MapEntry<PieceId, Moment>], catalog: Catalog) -> Bool {
-  live = pieces.count(entry => entry.key < catalog.homes.size and catalog.is_live(Int(entry.key)))
-  @live == live and @missed + @fresh == pieces.size - live
 }

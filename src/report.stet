@@ -1,9 +1,10 @@
 // Words the results. The columns' widths depend only on the number of nodes, so that each round can
 // be printed as it ends.
-import ./city { Holdings, Move }
+import ./city { Move }
 import ./history { History }
 import ./message { Round }
 import ./node { Verdict }
+import ./references { Holdings }
 import ./simulation { Outcome }
 
 const min_label_width = 9

@@ -5,13 +5,14 @@
 //   second half     slack, so that a sweep ends before its list expires, even on a fast clock
 import random { Rng }
 import ./catalog { SubmissionId }
-import ./city { City, ClockError, Holdings, Move, NodeCount }
+import ./city { City, ClockError, Move, NodeCount }
 import ./history { History }
 import ./marking { Marking }
 import ./message { Round }
 import ./network { Delivery, Network }
 import ./node { Verdict }
 import ./office { Plan }
+import ./references { Holdings }
 import ./residents { Percent }
 import ./turns { Turns }
 import ./waits { Waits }
