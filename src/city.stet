@@ -4,35 +4,23 @@ import parallel
 import ./bloom { PieceId }
 import ./catalog { Attachment, Catalog, SubmissionId, times_in }
 import ./message { KeepList, NodeId }
+import ./moves { Move, MoveKind, MoveLog, times_moved }
 import ./node { Node, Verdict, may_discard }
 import ./references { Discards, Holdings, References }
 
 pub type NodeCount = Int where 1 <= it <= 0xffff_ffff  // A message names its node in 32 bits.
 pub type ClockError = Duration where it >= 0s, "can't be negative"
 
-// A piece left its node, or came back to it. Its first upload isn't a move.
-pub data Move { piece: Size, kind: MoveKind }
-pub type MoveKind = discarded | uploaded_again
+// How a file's pieces come to be stored.
+type Arrival = first_upload | reattachment
 
-type Site { node: Node, clock_offset: Duration = 0s, moves: List<Move> = [] }
+type Site { node: Node, clock_offset: Duration = 0s, log: MoveLog }
 
 fn Site.clock(self, time: Moment) -> Moment { time + @clock_offset }
-
-fn Site.note_discards(edit self, pieces: [PieceId]) {
-  claim every piece: Size {
-    times_moved(@moves, piece, :discarded)
-        == times_moved(old @moves, piece, :discarded) + pieces.count(listed => listed == u64(piece))
-      and times_moved(@moves, piece, :uploaded_again)
-        == times_moved(old @moves, piece, :uploaded_again)
-  }
-
-  for piece in pieces { @moves.push(Move { piece: Int(piece), kind: :discarded }) }
-}
 
 pub type City {
   pub readonly catalog: Catalog = Catalog(),
   pub readonly clock_error: ClockError,  // the most that a node's clock differs from the office's
-  pub readonly notes_moves: Bool,  // It takes time and memory, so it's only done if it's asked for.
   sites: List<Site>,
   references: References = References(),
 }
@@ -50,18 +38,17 @@ pub type City {
   }
 
   // Each time a piece leaves a node or comes back, exactly one move is noted, and at no other time.
-  // `store` is only ever a part of `upload` or `store_again`, which this covers.
+  // `store` is only ever a part of `upload`, `attach` or `reopen`, which this covers.
   claim every method except [store, take_moves] {
-    @notes_moves == old @notes_moves
-      and @sites.size == (old @sites).size
-      and if @notes_moves {
-        every id, site in @sites { site.has_noted((old @sites)[id], (old @catalog).homes.size) }
-      }
+    @sites.size == (old @sites).size
+      and every id, site in @sites { site.has_noted((old @sites)[id], (old @catalog).homes.size) }
   }
 
 pub fn City.new(nodes: NodeCount, clock_error: ClockError, notes_moves: Bool = false) -> City {
-  sites = List.filled_by(nodes, id => Site { node: Node(u32(id)) })
-  City { clock_error, notes_moves, sites }
+  claim every site in result.sites { site.log.is_on == notes_moves }
+
+  sites = List.filled_by(nodes, id => Site { node: Node(u32(id)), log: MoveLog(notes_moves) })
+  City { clock_error, sites }
 }
 
 pub fn City.node_count(self) -> Size { @sites.size }
@@ -87,7 +74,7 @@ pub fn City.upload(edit self, draft: SubmissionId, homes: [NodeId], time: Moment
 
   attachment = @catalog.register(homes)
   @references.register(attachment, time)
-  @store(attachment, time)
+  @store(attachment, :first_upload, time)
   @catalog.attach(draft, attachment)
   @references.add_holder(attachment)
 }
@@ -100,51 +87,33 @@ pub fn City.attach(edit self, draft: SubmissionId, attachment: Attachment, time:
 
   claim @follows(old self, time)
 
-  @store_again(attachment, time)
+  @store(attachment, :reattachment, time)
   @catalog.attach(draft, attachment)
   @references.add_holder(attachment)
 }
 
-// Stores an earlier file anew, and notes those of its pieces that had to be uploaded again.
-fn City.store_again(edit self, attachment: Attachment, time: Moment) {
-  claim @has_stored_anew(old self, attachment.first, attachment.end, time)
-  claim every id, site in @sites { site.has_all_of((old @sites)[id]) }
-
-  if @notes_moves {
-    for piece in attachment.first..attachment.end {
-      invariant every id, site in @sites {
-        before = (old @sites)[id]
-        identical(site, Site { ..before, moves: site.moves }) and every other: Size {
-          is_back = attachment.first <= other < piece
-            and @catalog.homes.get(other) == site.node.id
-            and not site.node.pieces.has(u64(other))
-          times_moved(site.moves, other, :discarded) == times_moved(before.moves, other, :discarded)
-            and times_moved(site.moves, other, :uploaded_again)
-              == times_moved(before.moves, other, :uploaded_again) + if is_back { 1 } else { 0 }
-        }
-      }
-
-      edit site = @sites[@catalog.homes[piece]]
-      if not site.node.pieces.has(u64(piece)) {
-        site.moves.push(Move { piece, kind: :uploaded_again })
-      }
-    }
+// Stores each of a file's pieces on its node, at that node's time. Every way of attaching comes
+// through here, since marking relies on the pieces being stored anew.
+fn City.store(edit self, attachment: Attachment, arrival: Arrival, time: Moment) {
+  claim @has_stored_only(old self, attachment.first, attachment.end, time)
+  spec uploaded = if arrival is :first_upload {
+    attachment.first
+  } else {
+    (old @catalog).homes.size
   }
 
-  @store(attachment, time)
-}
-
-// Every way of attaching comes through here, since marking relies on the pieces being stored anew.
-fn City.store(edit self, attachment: Attachment, time: Moment) {
-  claim @has_stored_anew(old self, attachment.first, attachment.end, time)
   claim every id, site in @sites {
-    site.has_stored((old @sites)[id], @catalog, attachment.first, attachment.end)
+    site.has_all_of((old @sites)[id]) and site.has_noted((old @sites)[id], uploaded)
   }
 
   for piece in attachment.first..attachment.end {
-    invariant @has_stored_anew(old self, attachment.first, piece, time)
+    invariant @has_stored_only(old self, attachment.first, piece, time)
+    invariant every id, site in @sites {
+      site.has_all_of((old @sites)[id]) and site.has_noted((old @sites)[id], uploaded)
+    }
 
     edit site = @sites[@catalog.homes[piece]]
+    if arrival is :reattachment { site.log.note_reattachment(piece, site.node.pieces) }
     site.node.store(u64(piece), site.clock(time))
   }
 }
@@ -186,7 +155,7 @@ pub fn City.reopen(edit self, draft: SubmissionId, time: Moment) {
 
     invariant every id, site in @sites { site.has_all_of((old @sites)[id]) }
 
-    @store_again(attachment, time)
+    @store(attachment, :reattachment, time)
   }
 
   @catalog.reopen(draft)
@@ -238,14 +207,11 @@ pub fn City.sweep(edit self, steps_left: Size, time: Moment) -> List<Discards> {
   parallel.map_parts(edit @sites, one_each, (at, edit part) => {
     invariant every id in at..@sites.size { identical(@sites[id], (old @sites)[id]) }
     invariant every id in 0..at { @sites[id].has_swept((old @sites)[id], steps_left, time) }
-    invariant if @notes_moves {
-      every id in 0..at { @sites[id].has_noted((old @sites)[id], @catalog.homes.size) }
-    }
+    invariant every id in 0..at { @sites[id].has_noted((old @sites)[id], @catalog.homes.size) }
 
     edit site = part[0]
     discarded = site.node.sweep(site.node.unswept.ceil_div(steps_left), site.clock(time))
-    if @notes_moves { site.note_discards(discarded) }
-
+    site.log.note_discards(discarded)
     @references.judge_discards(discarded)
   })
 }
@@ -254,18 +220,19 @@ pub fn City.sweep(edit self, steps_left: Size, time: Moment) -> List<Discards> {
 pub fn City.take_moves(edit self) -> List<Move> {
   claim every piece: Size {
     every kind: MoveKind {
-      times_moved(result, piece, kind)
-        == (old @sites).sum(site => times_moved(site.moves, piece, kind))
+      times_moved(result, piece, kind) == (old @sites).sum(site => site.log.times(piece, kind))
     }
   }
 
   claim every at in 1..result.size { result[at - 1].piece <= result[at].piece }
   claim every id, site in @sites {
-    site.moves.is_empty() and identical(site.node, (old @sites)[id].node)
+    site.log.moves.is_empty()
+      and site.log.is_on == (old @sites)[id].log.is_on
+      and identical(site.node, (old @sites)[id].node)
   }
 
   var moves = List<Move>()
-  for edit site in @sites { moves.append(replace(edit site.moves, [])) }
+  for edit site in @sites { moves.append(site.log.take_moves()) }
   moves.sort_by_int(move => move.piece)
   moves
 }
@@ -324,7 +291,7 @@ pub spec fn City.is_condemned(self, piece: Size, time: Moment) -> Bool {
 }
 
 // Whether the pieces from `first` to `end` were stored at the office's time `time`, and no others.
-spec fn City.has_stored_anew(self, earlier: City, first: Size, end: Size, time: Moment) -> Bool {
+spec fn City.has_stored_only(self, earlier: City, first: Size, end: Size, time: Moment) -> Bool {
   every piece: Size {
     if first <= piece < end {
       piece < @catalog.homes.size
@@ -333,15 +300,6 @@ spec fn City.has_stored_anew(self, earlier: City, first: Size, end: Size, time: 
     } else {
       @stored_at(piece) == earlier.stored_at(piece)
     }
-  }
-}
-
-// Whether the site has gained those of the pieces from `first` to `end` that belong on it.
-spec fn Site.has_stored(self, before: Site, catalog: Catalog, first: Size, end: Size) -> Bool {
-  @moves == before.moves and every piece: Size {
-    @node.pieces.has(u64(piece))
-      == (before.node.pieces.has(u64(piece))
-        or (first <= piece < end and catalog.homes.get(piece) == @node.id))
   }
 }
 
@@ -362,20 +320,20 @@ spec fn Site.has_swept(self, before: Site, steps_left: Size, time: Moment) -> Bo
     }
 }
 
-// The pieces below `uploaded` had been uploaded before, so they're the ones that can come back.
+// Whether the log, if it's on, has gained just the moves that the node's pieces have made. Those
+// below `uploaded` had been uploaded before, so they're the ones that can come back.
 spec fn Site.has_noted(self, before: Site, uploaded: Size) -> Bool {
-  every piece: Size {
-    (had, has) = (before.node.pieces.has(u64(piece)), @node.pieces.has(u64(piece)))
-    times_moved(@moves, piece, :discarded)
-        == times_moved(before.moves, piece, :discarded) + if had and not has { 1 } else { 0 }
-      and times_moved(@moves, piece, :uploaded_again)
-        == times_moved(before.moves, piece, :uploaded_again)
-          + if piece < uploaded and has and not had { 1 } else { 0 }
-  }
-}
-
-spec fn times_moved(moves: [Move], piece: Size, kind: MoveKind) -> Int {
-  moves.count(move => move.piece == piece and move.kind == kind)
+  @log.is_on == before.log.is_on
+    and if @log.is_on {
+      every piece: Size {
+        (had, has) = (before.node.pieces.has(u64(piece)), @node.pieces.has(u64(piece)))
+        @log.times(piece, :discarded)
+            == before.log.times(piece, :discarded) + if had and not has { 1 } else { 0 }
+          and @log.times(piece, :uploaded_again)
+            == before.log.times(piece, :uploaded_again)
+              + if piece < uploaded and has and not had { 1 } else { 0 }
+      }
+    }
 }
 
 // What residents may do from `since` on. Above all, a piece that they attach is stored anew.

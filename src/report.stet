@@ -1,8 +1,8 @@
 // Words the results. The columns' widths depend only on the number of nodes, so that each round can
 // be printed as it ends.
-import ./city { Move }
 import ./history { History }
 import ./message { Round }
+import ./moves { Move }
 import ./node { Verdict }
 import ./references { Holdings }
 import ./simulation { Outcome }

@@ -5,10 +5,11 @@
 //   second half     slack, so that a sweep ends before its list expires, even on a fast clock
 import random { Rng }
 import ./catalog { SubmissionId }
-import ./city { City, ClockError, Move, NodeCount }
+import ./city { City, ClockError, NodeCount }
 import ./history { History }
 import ./marking { Marking }
 import ./message { Round }
+import ./moves { Move }
 import ./network { Delivery, Network }
 import ./node { Verdict }
 import ./office { Plan }
