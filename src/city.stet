@@ -1,22 +1,16 @@
-// The simulated city: the office's catalog, the nodes and their clocks, and the truth about which
-// pieces are live. Times here are the office's, and each node is told what its own clock shows.
+// The simulated city. It keeps the office's catalog, the nodes' sites and the reference counts in
+// step, as residents act and the nodes sweep. Times here are the office's.
 import parallel
 import ./bloom { PieceId }
 import ./catalog { Attachment, Catalog, SubmissionId, times_in }
 import ./message { KeepList, NodeId }
-import ./moves { Move, MoveKind, MoveLog, times_moved }
-import ./node { Node, Verdict, may_discard }
+import ./moves { Move, MoveKind, times_moved }
+import ./node { Verdict, may_discard }
 import ./references { Discards, Holdings, References }
+import ./site { Arrival, Site }
 
 pub type NodeCount = Int where 1 <= it <= 0xffff_ffff  // A message names its node in 32 bits.
 pub type ClockError = Duration where it >= 0s, "can't be negative"
-
-// How a file's pieces come to be stored.
-type Arrival = first_upload | reattachment
-
-type Site { node: Node, clock_offset: Duration = 0s, log: MoveLog }
-
-fn Site.clock(self, time: Moment) -> Moment { time + @clock_offset }
 
 pub type City {
   pub readonly catalog: Catalog = Catalog(),
@@ -47,7 +41,7 @@ pub type City {
 pub fn City.new(nodes: NodeCount, clock_error: ClockError, notes_moves: Bool = false) -> City {
   claim every site in result.sites { site.log.is_on == notes_moves }
 
-  sites = List.filled_by(nodes, id => Site { node: Node(u32(id)), log: MoveLog(notes_moves) })
+  sites = List.filled_by(nodes, id => Site(u32(id), notes_moves))
   City { clock_error, sites }
 }
 
@@ -56,7 +50,7 @@ pub fn City.node_count(self) -> Size { @sites.size }
 pub fn City.set_clock(edit self, node: NodeId, offset: Duration) {
   proved require -@clock_error <= offset <= @clock_error
 
-  @sites[node].clock_offset = offset
+  @sites[node].set_clock(offset)
 }
 
 // Returns what a node's clock shows when the office's shows `time`.
@@ -112,9 +106,7 @@ fn City.store(edit self, attachment: Attachment, arrival: Arrival, time: Moment)
       site.has_all_of((old @sites)[id]) and site.has_noted((old @sites)[id], uploaded)
     }
 
-    edit site = @sites[@catalog.homes[piece]]
-    if arrival is :reattachment { site.log.note_reattachment(piece, site.node.pieces) }
-    site.node.store(u64(piece), site.clock(time))
+    @sites[@catalog.homes[piece]].store(piece, arrival, time)
   }
 }
 
@@ -184,8 +176,7 @@ pub fn City.deliver(edit self, node: NodeId, bytes: [u8], time: Moment) -> Verdi
         and @clock(node, time) < list.terms.expires)
   }
 
-  edit site = @sites[node]
-  site.node.receive(bytes, site.clock(time))
+  @sites[node].receive(bytes, time)
 }
 
 // Has each node do a share of its sweep, so as to finish in `steps_left` such steps.
@@ -209,10 +200,7 @@ pub fn City.sweep(edit self, steps_left: Size, time: Moment) -> List<Discards> {
     invariant every id in 0..at { @sites[id].has_swept((old @sites)[id], steps_left, time) }
     invariant every id in 0..at { @sites[id].has_noted((old @sites)[id], @catalog.homes.size) }
 
-    edit site = part[0]
-    discarded = site.node.sweep(site.node.unswept.ceil_div(steps_left), site.clock(time))
-    site.log.note_discards(discarded)
-    @references.judge_discards(discarded)
+    @references.judge_discards(part[0].sweep(steps_left, time))
   })
 }
 
@@ -232,7 +220,7 @@ pub fn City.take_moves(edit self) -> List<Move> {
   }
 
   var moves = List<Move>()
-  for edit site in @sites { moves.append(site.log.take_moves()) }
+  for edit site in @sites { moves.append(site.take_moves()) }
   moves.sort_by_int(move => move.piece)
   moves
 }
@@ -301,39 +289,6 @@ spec fn City.has_stored_only(self, earlier: City, first: Size, end: Size, time: 
       @stored_at(piece) == earlier.stored_at(piece)
     }
   }
-}
-
-spec fn Site.has_all_of(self, before: Site) -> Bool {
-  every piece: Size {
-    if before.node.pieces.has(u64(piece)) { @node.pieces.has(u64(piece)) }
-  }
-}
-
-spec fn Site.has_swept(self, before: Site, steps_left: Size, time: Moment) -> Bool {
-  @node.id == before.node.id
-    and @clock_offset == before.clock_offset
-    and (@node.keep_list is none or (steps_left > 1 and @node.keep_list == before.node.keep_list))
-    and every piece: PieceId {
-      @node.pieces.get(piece) == before.node.pieces.get(piece)
-        or (before.node.pieces.get(piece) is some(stored)
-          and may_discard(before.node.keep_list, piece, stored, before.clock(time)))
-    }
-}
-
-// Whether the log, if it's on, has gained just the moves that the node's pieces have made. Those
-// below `uploaded` had been uploaded before, so they're the ones that can come back.
-spec fn Site.has_noted(self, before: Site, uploaded: Size) -> Bool {
-  @log.is_on == before.log.is_on
-    and if @log.is_on {
-      every piece: Size {
-        (had, has) = (before.node.pieces.has(u64(piece)), @node.pieces.has(u64(piece)))
-        @log.times(piece, :discarded)
-            == before.log.times(piece, :discarded) + if had and not has { 1 } else { 0 }
-          and @log.times(piece, :uploaded_again)
-            == before.log.times(piece, :uploaded_again)
-              + if piece < uploaded and has and not had { 1 } else { 0 }
-      }
-    }
 }
 
 // What residents may do from `since` on. Above all, a piece that they attach is stored anew.
