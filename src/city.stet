@@ -90,20 +90,23 @@ pub fn City.attach(edit self, draft: SubmissionId, attachment: Attachment, time:
 // through here, since marking relies on the pieces being stored anew.
 fn City.store(edit self, attachment: Attachment, arrival: Arrival, time: Moment) {
   claim @has_stored_only(old self, attachment.first, attachment.end, time)
+  claim every id, site in @sites {
+    site.has_gained((old @sites)[id], @catalog, attachment.first, attachment.end)
+  }
+
   spec uploaded = if arrival is :first_upload {
     attachment.first
   } else {
     (old @catalog).homes.size
   }
 
-  claim every id, site in @sites {
-    site.has_all_of((old @sites)[id]) and site.has_noted((old @sites)[id], uploaded)
-  }
+  claim every id, site in @sites { site.has_noted((old @sites)[id], uploaded) }
 
   for piece in attachment.first..attachment.end {
     invariant @has_stored_only(old self, attachment.first, piece, time)
     invariant every id, site in @sites {
-      site.has_all_of((old @sites)[id]) and site.has_noted((old @sites)[id], uploaded)
+      site.has_gained((old @sites)[id], @catalog, attachment.first, piece)
+        and site.has_noted((old @sites)[id], uploaded)
     }
 
     @sites[@catalog.homes[piece]].store(piece, arrival, time)

@@ -1,6 +1,7 @@
 // A node as the simulation sees it, with its clock and the log of its moves. Times here are the
 // office's, and the node is told what its own clock shows.
 import ./bloom { PieceId }
+import ./catalog { Catalog }
 import ./message { NodeId }
 import ./moves { Move, MoveLog }
 import ./node { Node, Verdict, may_discard }
@@ -41,6 +42,15 @@ pub fn Site.sweep(edit self, steps_left: Size, time: Moment) -> List<PieceId> {
 }
 
 pub fn Site.take_moves(edit self) -> List<Move> { @log.take_moves() }
+
+// Whether the node has gained just those of the pieces from `first` to `end` that belong on it.
+pub spec fn Site.has_gained(self, before: Site, catalog: Catalog, first: Size, end: Size) -> Bool {
+  every piece: Size {
+    @node.pieces.has(u64(piece))
+      == (before.node.pieces.has(u64(piece))
+        or (first <= piece < end and catalog.homes.get(piece) == @node.id))
+  }
+}
 
 // Whether the node still has every piece that it had.
 pub spec fn Site.has_all_of(self, before: Site) -> Bool {
