@@ -1,35 +1,41 @@
-// What residents really did, as the office wrote it down, with one event on each line:
-//
-//   TIME upload DRAFT FILE NODE...
-//   TIME attach DRAFT FILE
-//   TIME publish DRAFT
-//   TIME withdraw DRAFT
-//   TIME reopen DRAFT
-//
-// Drafts and pieces are numbered as they appear, which is how the catalog will number them.
-import ./catalog { Attachment, Status, SubmissionId }
-import ./city { City, NodeCount }
+// What residents really did, as a list of events that can be played in a city. Drafts and pieces
+// are numbered as they appear, which is how the catalog will number them.
+import ./catalog { Attachment, SubmissionId }
+import ./city { City }
 import ./message { NodeId }
-import ./times
 
-type Name = List<u8>  // It's any word with no control character, and needn't be UTF-8.
+pub data File { name: List<u8>, pieces: Attachment }
 
-data File { name: Name, pieces: Attachment }
+pub type Action = upload(Attachment) | attach(Attachment) | publish | withdraw | reopen
 
-type Action = upload(Attachment) | attach(Attachment) | publish | withdraw | reopen
-
-data Event { time: Duration, draft: SubmissionId, action: Action }
+pub data Event { time: Duration, draft: SubmissionId, action: Action }
 
 // A time that's beyond the calendar gives its last moment, which no run reaches.
 fn Event.moment(self) -> Moment { Moment.epoch() + @time }
 
 pub type History {
-  events: List<Event> = [],
-  files: List<File> = [],    // in order of upload
-  homes: List<NodeId> = [],  // for each piece id
-  played: Size = 0,          // how many of the events have happened
+  pub readonly events: List<Event> = [],
+  pub readonly files: List<File> = [],    // in order of upload
+  pub readonly homes: List<NodeId> = [],  // for each piece id
+  played: Size = 0,                       // how many of the events have happened
 } where played <= events.size
   claim every at in 1..@events.size { @events[at - 1].time <= @events[at].time }
+
+pub fn History.new() -> History { History {} }
+
+// Numbers a new file's pieces, which are one on each of `homes`.
+pub fn History.add_file(edit self, name: [u8], homes: [NodeId]) -> Attachment {
+  pieces = Attachment { first: @homes.size, end: @homes.size + homes.size }
+  @homes.extend(homes)
+  @files.push(File { name, pieces })
+  pieces
+}
+
+pub fn History.add_event(edit self, event: Event) {
+  proved require if @events.last() is some(previous) { previous.time <= event.time } else { true }
+
+  @events.push(event)
+}
 
 // Plays the events that come before `end`, in a city that only this history has filled.
 pub fn History.play_until(edit self, edit city: City, end: Moment) {
@@ -65,149 +71,4 @@ pub data Place { file: [u8], number: Size, node: NodeId }
 pub fn History.place_of(self, piece: Size) -> Place {
   file = @files[@files.partition_point(earlier => earlier.pieces.end <= piece)]
   Place { file: file.name, number: piece - file.pieces.first + 1, node: @homes[piece] }
-}
-
-table Verb | min_words: Size | takes_more: Bool | operands: LogLine {
-  upload   | 5               | true             | "DRAFT FILE NODE..."
-  attach   | 4               | false            | "DRAFT FILE"
-  publish  | 3               | false            | "DRAFT"
-  withdraw | 3               | false            | "DRAFT"
-  reopen   | 3               | false            | "DRAFT"
-}
-
-pub data BadLine { number: Size, reason: LogLine }
-
-data Draft { id: SubmissionId, status: Status = :draft }
-
-// Checks a history a line at a time, so that playing it can't go wrong.
-pub type Parser {
-  nodes: NodeCount,
-  line_number: Size = 0,
-  drafts: Map<Name, Draft> = Map(),
-  files: Map<Name, Attachment> = Map(),
-  history: History = History {},
-}
-
-pub fn Parser.new(nodes: NodeCount) -> Parser { Parser { nodes } }
-
-// Takes the next line, without its ending.
-pub fn Parser.add_line(edit self, line: [u8]) {
-  claim if succeeds { has_no_controls(line) }
-
-  @line_number += 1
-  if first_control(line) is some(code) {
-    fail @bad_line("it has the control character 0x{code.hex(2)}")
-  }
-
-  words = line.split_in(blanks).filter(word => not word.is_empty())
-  if words.is_empty() or words[0].starts_with("#") { return }
-
-  time = @time(words[0])
-  verb = @verb(words)
-  draft = @draft(words[2], verb)
-  action: Action = match verb {
-    :upload => :upload(@new_file(words[3], words[4..]))
-    :attach => :attach(@earlier_file(words[3]))
-    :publish => :publish
-    :withdraw => :withdraw
-    :reopen => :reopen
-  }
-
-  @history.events.push(Event { time, draft, action })
-}
-
-pub fn Parser.finish(take self) -> History { take @history }
-
-const blanks = ascii_set(" \t")
-
-// Returns the code of the first control character that isn't a tab. The line needn't be UTF-8.
-fn first_control(line: [u8]) -> u8? {
-  for at, byte in line {
-    if byte is 0..=8 | 10..=31 | 127 { return byte }
-    if byte == 0xc2 and line.get(at + 1) is some(next) and 0x80 <= next <= 0x9f { return next }
-  }
-
-  none
-}
-
-fn Parser.time(self, word: [u8]) -> Duration {
-  text = word.utf8_lossy()
-  time = times.parse(text) else {
-    if times.is_too_large(text) { fail @bad_line("the time {text} is too large") }
-    fail @bad_line("the time {text} isn't written like 0s, 250ms or 1h30m")
-  }
-
-  if @history.events.last() is some(previous) and time < previous.time {
-    fail @bad_line("the time {text} is before the previous event's")
-  }
-
-  time
-}
-
-fn Parser.verb(self, words: [[u8]]) -> Verb {
-  word = words.get(1) else fail @bad_line("too few words: expected an event after the time")
-  verb = Verb.from_name(word.utf8_lossy()) else fail @bad_line("unknown event {word.utf8_lossy()}")
-  if words.size < verb.min_words {
-    fail @bad_line("too few words: expected TIME {verb.name} {verb.operands}")
-  }
-
-  if words.size > verb.min_words and not verb.takes_more {
-    fail @bad_line("too many words: expected TIME {verb.name} {verb.operands}")
-  }
-
-  verb
-}
-
-// Opens, closes or reopens the draft, if the event does.
-fn Parser.draft(edit self, name: [u8], verb: Verb) -> SubmissionId {
-  known = @drafts.get(name)
-  if known is none and verb is not :upload | :attach {
-    fail @bad_line("unknown draft {name.utf8_lossy()}")
-  }
-
-  draft = known else Draft { id: @drafts.size }
-  status: Status = match (draft.status, verb) {
-    (:draft, :upload | :attach) | (:withdrawn, :reopen) => :draft
-    (:draft, :publish) => :published
-    (:draft, :withdraw) => :withdrawn
-    (:draft, :reopen) => fail @bad_line("the draft {name.utf8_lossy()} is already open")
-    (:published, :reopen) => fail @bad_line("the draft {name.utf8_lossy()} is published")
-    else => fail @bad_line("the draft {name.utf8_lossy()} is closed")
-  }
-
-  @drafts[name] = Draft { id: draft.id, status }
-  draft.id
-}
-
-fn Parser.new_file(edit self, name: [u8], nodes: [[u8]]) -> Attachment {
-  if @files.has(name) {
-    fail @bad_line("the file {name.utf8_lossy()} is already uploaded")
-  }
-
-  first = @history.homes.size
-  for word in nodes { @history.homes.push(@node(word)) }
-  pieces = Attachment { first, end: @history.homes.size }
-  @files[name] = pieces
-  @history.files.push(File { name, pieces })
-  pieces
-}
-
-fn Parser.earlier_file(self, name: [u8]) -> Attachment {
-  @files.get(name) else fail @bad_line("the file {name.utf8_lossy()} hasn't been uploaded")
-}
-
-fn Parser.node(self, word: [u8]) -> NodeId {
-  if word.parse_digits(10) is some(node) and node < @nodes { return u32(node) }
-  fail @bad_line("there's no node {word.utf8_lossy()}, since --nodes allows 0 to {@nodes - 1}")
-}
-
-fn Parser.bad_line(self, reason: LogLine) -> BadLine { BadLine { number: @line_number, reason } }
-
-// A tab isn't counted. U+0080 to U+009F are c2 80 to c2 9f in UTF-8.
-spec fn has_no_controls(bytes: [u8]) -> Bool {
-  every at, byte in bytes {
-    (byte >= 32 or byte == '\t')
-      and byte != 127
-      and not (byte == 0xc2 and bytes.get(at + 1) is some(0x80..=0x9f))
-  }
 }

@@ -1,8 +1,8 @@
 // Plays generated histories, and judges each round by a model that has no catalog, marks or counts.
 import ./catalog { Submission }
 import ./helpers { BudgetForAFilter }
-import ./history { parse }
 import ./moves { Move }
+import ./parser { parse }
 import ./residents { Percent }
 import ./simulation { Scenario, Simulation }
 

@@ -5,8 +5,9 @@
 import cli
 import io
 import ./city { NodeCount }
-import ./history { BadLine, History, Parser }
+import ./history { History }
 import ./options { Options }
+import ./parser { BadLine, Parser }
 import ./report
 import ./simulation { Simulation }
 import ./times

@@ -1,8 +1,8 @@
 import ./bloom
 import ./city { records }
 import ./helpers { BudgetForAFilter, FewNodes, SmallBudget, busy_days, on }
-import ./history { parse }
 import ./message { KeepList, Terms }
+import ./parser { parse }
 
 const quiet = Scenario {
   nodes: 3,

@@ -40,7 +40,7 @@ test "a reopened draft keeps its number, and takes any event that an open one do
 test "blank lines and comments are skipped, and runs of spaces and tabs separate words" {
   expect parse("\n \t\n#0s publish a\n\t # b\n \t0s\t upload  a\tf 0 \t")
     == parse("0s upload a f 0")
-  expect parse("") == History {}
+  expect parse("") == History()
 }
 
 test "a name is any word with no control character" {
