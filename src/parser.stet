@@ -13,12 +13,11 @@ import ./times
 
 type Name = List<u8>  // It's any word with no control character, and needn't be UTF-8.
 
-table Verb | min_words: Size | takes_more: Bool | operands: LogLine {
-  upload   | 5               | true             | "DRAFT FILE NODE..."
-  attach   | 4               | false            | "DRAFT FILE"
-  publish  | 3               | false            | "DRAFT"
-  withdraw | 3               | false            | "DRAFT"
-  reopen   | 3               | false            | "DRAFT"
+// The words that follow an event's name.
+table Operands | count: Size | takes_more: Bool | usage: LogLine {
+  draft_only   | 1           | false            | "DRAFT"
+  earlier_file | 2           | false            | "DRAFT FILE"
+  new_file     | 3           | true             | "DRAFT FILE NODE..."
 }
 
 pub data BadLine { number: Size, reason: LogLine }
@@ -49,16 +48,7 @@ pub fn Parser.add_line(edit self, line: [u8]) {
   if words.is_empty() or words[0].starts_with("#") { return }
 
   time = @time(words[0])
-  verb = @verb(words)
-  draft = @draft(words[2], verb)
-  action: Action = match verb {
-    :upload => :upload(@new_file(words[3], words[4..]))
-    :attach => :attach(@earlier_file(words[3]))
-    :publish => :publish
-    :withdraw => :withdraw
-    :reopen => :reopen
-  }
-
+  (draft, action) = @apply_action(words)
   @history.add_event(Event { time, draft, action })
 }
 
@@ -90,42 +80,79 @@ fn Parser.time(self, word: [u8]) -> Duration {
   time
 }
 
-fn Parser.verb(self, words: [[u8]]) -> Verb {
-  word = words.get(1) else fail @bad_line("too few words: expected an event after the time")
-  verb = Verb.from_name(word.utf8_lossy()) else fail @bad_line("unknown event {word.utf8_lossy()}")
-  if words.size < verb.min_words {
-    fail @bad_line("too few words: expected TIME {verb.name} {verb.operands}")
+// Checks the words after the time, and notes what they do to the drafts and the files.
+fn Parser.apply_action(edit self, words: [[u8]]) -> (SubmissionId, Action) {
+  name = words.get(1) else fail @bad_line("too few words: expected an event after the time")
+  match name {
+    "upload" => {
+      @check_operands(words, :new_file)
+      (@use_or_open_draft(words[2]), :upload(@add_file(words[3], words[4..])))
+    }
+    "attach" => {
+      @check_operands(words, :earlier_file)
+      (@use_or_open_draft(words[2]), :attach(@earlier_file(words[3])))
+    }
+    "publish" => {
+      @check_operands(words, :draft_only)
+      (@close_draft(words[2], :published), :publish)
+    }
+    "withdraw" => {
+      @check_operands(words, :draft_only)
+      (@close_draft(words[2], :withdrawn), :withdraw)
+    }
+    "reopen" => {
+      @check_operands(words, :draft_only)
+      (@reopen_draft(words[2]), :reopen)
+    }
+    else => fail @bad_line("unknown event {name.utf8_lossy()}")
   }
-
-  if words.size > verb.min_words and not verb.takes_more {
-    fail @bad_line("too many words: expected TIME {verb.name} {verb.operands}")
-  }
-
-  verb
 }
 
-// Opens, closes or reopens the draft, if the event does.
-fn Parser.draft(edit self, name: [u8], verb: Verb) -> SubmissionId {
-  known = @drafts.get(name)
-  if known is none and verb is not :upload | :attach {
-    fail @bad_line("unknown draft {name.utf8_lossy()}")
+fn Parser.check_operands(self, words: [[u8]], operands: Operands) {
+  count = words.size - 2
+  if count < operands.count {
+    fail @bad_line("too few words: expected TIME {words[1].utf8_lossy()} {operands.usage}")
   }
 
-  draft = known else Draft { id: @drafts.size }
-  status: Status = match (draft.status, verb) {
-    (:draft, :upload | :attach) | (:withdrawn, :reopen) => :draft
-    (:draft, :publish) => :published
-    (:draft, :withdraw) => :withdrawn
-    (:draft, :reopen) => fail @bad_line("the draft {name.utf8_lossy()} is already open")
-    (:published, :reopen) => fail @bad_line("the draft {name.utf8_lossy()} is published")
-    else => fail @bad_line("the draft {name.utf8_lossy()} is closed")
+  if count > operands.count and not operands.takes_more {
+    fail @bad_line("too many words: expected TIME {words[1].utf8_lossy()} {operands.usage}")
   }
+}
 
-  @drafts[name] = Draft { id: draft.id, status }
+// A name that's new opens a draft.
+fn Parser.use_or_open_draft(edit self, name: [u8]) -> SubmissionId {
+  draft = @drafts.get_or_insert(name, Draft { id: @drafts.size })
+  @check_open(name, draft)
   draft.id
 }
 
-fn Parser.new_file(edit self, name: [u8], nodes: [[u8]]) -> Attachment {
+fn Parser.close_draft(edit self, name: [u8], status: Status) -> SubmissionId {
+  draft = @known_draft(name)
+  @check_open(name, draft)
+  @drafts[name] = Draft { ..draft, status }
+  draft.id
+}
+
+fn Parser.reopen_draft(edit self, name: [u8]) -> SubmissionId {
+  draft = @known_draft(name)
+  match draft.status {
+    :draft => fail @bad_line("the draft {name.utf8_lossy()} is already open")
+    :published => fail @bad_line("the draft {name.utf8_lossy()} is published")
+    :withdrawn => @drafts[name] = Draft { ..draft, status: :draft }
+  }
+
+  draft.id
+}
+
+fn Parser.known_draft(self, name: [u8]) -> Draft {
+  @drafts.get(name) else fail @bad_line("unknown draft {name.utf8_lossy()}")
+}
+
+fn Parser.check_open(self, name: [u8], draft: Draft) {
+  if draft.status is not :draft { fail @bad_line("the draft {name.utf8_lossy()} is closed") }
+}
+
+fn Parser.add_file(edit self, name: [u8], nodes: [[u8]]) -> Attachment {
   if @files.has(name) {
     fail @bad_line("the file {name.utf8_lossy()} is already uploaded")
   }
