@@ -2,7 +2,6 @@
 //
 // Exits with 1 if a live piece was discarded, which would be a bug, and with 2 for a wrong option,
 // or a history that's bad or can't be read.
-import cli
 import io
 import ./city { NodeCount }
 import ./history { History }
@@ -10,15 +9,11 @@ import ./options { Options }
 import ./parser { BadLine, Parser }
 import ./report
 import ./simulation { Simulation }
-import ./times
 
 fn main() -> u8 {
   claim every run(_, _) returned code { result == code }
 
-  chosen = cli.read<Options>("bloomsweep", reject_repeats: true, prints_help: false) catch e {
-    return explain(e)
-  }
-
+  chosen = options.read() catch e { return options.explain(e) }
   var recorded: History? = none
   if chosen.history is some(source) {
     recorded = read_history(source.path(), chosen.nodes) catch e {
@@ -31,27 +26,6 @@ fn main() -> u8 {
 
   var simulation = Simulation(chosen.scenario(), recorded)
   run(edit simulation, chosen)
-}
-
-// Prints the help or says what's wrong with an option, and returns the exit code. The library's
-// words mislead in two places, so those are changed.
-fn explain(e: cli.Error) -> u8 {
-  if e.reason is :help {
-    for line in e.help {
-      Console.print(line.unquoted().replace("standard input or output", "standard input"))
-    }
-
-    return 0
-  }
-
-  if e.reason is :bad_duration and e.position is some(at) {
-    value = Env.args()[at].trim_prefix("{e.name}=")
-    if times.is_too_large(value) {
-      return cli.report(cli.invalid("bloomsweep", "{e.name} is too large"))
-    }
-  }
-
-  cli.report(e)
 }
 
 // Reads standard input if there's no path.

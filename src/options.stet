@@ -1,20 +1,29 @@
-// The command line.
+// Reads the command line, and words its help and its refusals.
 import cli
 import settings
 import ./city { ClockError, NodeCount }
 import ./message { Round }
 import ./residents { Percent }
 import ./simulation { Interval, Scenario }
+import ./times
+
+// Options has to know whether these three were given, so it can't hold their defaults. Its comments
+// are the help, and name them with a $ for `reword_help` to fill in.
+const default_submissions = 100_000
+const default_activity = 1000
+const default_withdrawn = 25
 
 // Simulates a city's storage nodes, sweeps them by Bloom filter, and reports the garbage left after
 // each round.
 pub data Options {
   nodes: NodeCount = 8,  // storage nodes
-  // submissions before the first round, of about 6 pieces each (100000 by default)
+  // submissions before the first round, of about 6 pieces each ($default_submissions by default)
   submissions: Size? = none,
-  activity: Size? = none,      // new submissions in each round (1000 by default)
-  withdrawn: Percent? = none,  // the share of drafts that are withdrawn (25 by default)
-  rounds: Round = 8,           // rounds of marking and sweeping
+  // new submissions in each round ($default_activity by default)
+  activity: Size? = none,
+  // the share of drafts that are withdrawn ($default_withdrawn by default)
+  withdrawn: Percent? = none,
+  rounds: Round = 8,  // rounds of marking and sweeping
   // for each round's messages, as in 900, 64K or 2Mi
   budget: ByteCount = ByteCount { bytes: 200_000 },
   interval: Interval = 24h,      // from the start of one round to the next
@@ -55,13 +64,12 @@ pub ByteCount is FromText {
   }
 }
 
-// Three defaults are here and not in Options, which has to know whether they were given.
 pub fn Options.scenario(self) -> Scenario {
   Scenario {
     nodes: @nodes,
-    submissions: @submissions else 100_000,
-    activity: @activity else 1000,
-    withdrawn: @withdrawn else 25,
+    submissions: @submissions else default_submissions,
+    activity: @activity else default_activity,
+    withdrawn: @withdrawn else default_withdrawn,
     budget: @budget.bytes,
     interval: @interval,
     clock_error: @clock_error,
@@ -69,4 +77,41 @@ pub fn Options.scenario(self) -> Scenario {
     seed: @seed,
     notes_moves: @list,
   }
+}
+
+// Fails if an option is wrong or help is asked for. Pass the failure to `explain`.
+pub fn read() -> Options {
+  cli.read<Options>("bloomsweep", reject_repeats: true, prints_help: false)
+}
+
+// Prints the help or says what's wrong with an option, and returns the exit code.
+pub fn explain(e: cli.Error) -> u8 {
+  if e.reason is :help {
+    for line in e.help { Console.print(reword_help(line.unquoted())) }
+    return 0
+  }
+
+  // The library would say that it "has to be a length of time", though it is one.
+  if is_time_too_large(e) {
+    return cli.report(cli.invalid("bloomsweep", "{e.name} is too large"))
+  }
+
+  cli.report(e)
+}
+
+// The library says that `-` is for "standard input or output", but a history is only ever read.
+fn reword_help(line: Str) -> Text {
+  line
+    .replace("standard input or output", "standard input")
+    .replace("$default_submissions", "{default_submissions}")
+    .replace("$default_activity", "{default_activity}")
+    .replace("$default_withdrawn", "{default_withdrawn}")
+}
+
+// The library's error leaves the value out, in case it's a secret, and only gives its position
+// among the arguments. That argument is either the value alone, or `--name=value`.
+fn is_time_too_large(e: cli.Error) -> Bool {
+  e.reason is :bad_duration
+    and e.position is some(at)
+    and times.is_too_large(Env.args()[at].trim_prefix("{e.name}="))
 }
