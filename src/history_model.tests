@@ -3,7 +3,7 @@ import ./catalog { Submission }
 import ./helpers { BudgetForAFilter }
 import ./moves { Move }
 import ./parser { parse }
-import ./residents { Percent }
+import ./percent { Percent }
 import ./simulation { Scenario, Simulation }
 
 type Few = Int where 0 <= it <= 2

@@ -1,7 +1,7 @@
 // Carries the office's messages to the nodes, and mishandles some of them.
 import random { Rng }
 import ./message { NodeId }
-import ./residents { Percent }
+import ./percent { Percent, happens }
 
 pub data Delivery { to: NodeId, bytes: List<u8> }
 
@@ -62,5 +62,5 @@ pub fn Network.carry(edit self, take messages: List<List<u8>>) -> List<Delivery>
 pub fn Network.take_delayed(edit self) -> List<Delivery> { replace(edit @delayed, []) }
 
 fn Network.next_fault(edit self) -> Fault? {
-  if @rng.below(100) < @faults { @rng.choice(Fault.all) } else { none }
+  if happens(edit @rng, @faults) { @rng.choice(Fault.all) } else { none }
 }

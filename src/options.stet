@@ -3,7 +3,7 @@ import cli
 import settings
 import ./city { ClockError, NodeCount }
 import ./message { Round }
-import ./residents { Percent }
+import ./percent { Percent }
 import ./simulation { Interval, Scenario }
 import ./times
 

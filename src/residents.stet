@@ -2,8 +2,7 @@
 import random { Rng }
 import ./catalog { Attachment, SubmissionId }
 import ./city { City }
-
-pub type Percent = Int where 0 <= it <= 100
+import ./percent { Percent, happens }
 
 const max_pieces = 6             // in one attachment
 const max_extra_attachments = 2  // in one visit
@@ -29,7 +28,7 @@ pub fn Residents.visit(edit self, edit city: City, time: Moment) {
     invariant city.follows(old city, time)
 
     draft = @open_drafts[@rng.below(@open_drafts.size)]
-    if @rng.below(100) < reattach_percent {
+    if happens(edit @rng, reattach_percent) {
       city.attach(draft, @earlier_attachment(city), time)
     } else {
       @upload(edit city, draft, time)
@@ -38,7 +37,7 @@ pub fn Residents.visit(edit self, edit city: City, time: Moment) {
 
   if @open_drafts.size > city.catalog.submissions.size / submissions_per_open_draft {
     closed = @open_drafts.swap_remove(@rng.below(@open_drafts.size))
-    if @rng.below(100) < @withdrawn { city.withdraw(closed, time) } else { city.publish(closed) }
+    if happens(edit @rng, @withdrawn) { city.withdraw(closed, time) } else { city.publish(closed) }
   }
 }
 

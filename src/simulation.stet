@@ -13,8 +13,8 @@ import ./moves { Move }
 import ./network { Delivery, Network }
 import ./node { Verdict }
 import ./office { Plan }
+import ./percent { Percent }
 import ./references { Holdings }
-import ./residents { Percent }
 import ./turns { Turns }
 import ./waits { Waits }
 import ./workload { Period, Workload }

@@ -2,7 +2,8 @@
 import random { Rng }
 import ./city { City }
 import ./history { History }
-import ./residents { Percent, Residents }
+import ./percent { Percent }
+import ./residents { Residents }
 
 pub type Workload = made_up(Residents) | recorded(History)
 
