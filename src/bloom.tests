@@ -83,13 +83,13 @@ test "a partial filter discards 1 in e of the ids in its part, which is the most
 }
 
 // Each filter covers an eighth, so parts that came in rotation would fail at some of these gaps.
-test "every id gets its turn, whichever rounds' filters arrive" (first_seed: u64) {
+test "every id is covered in the end, whichever rounds' filters arrive" (first_seed: u64) {
   gaps = each([1, 1, 1], [2, 2, 2], [7, 7, 7], [8, 8, 8], [9, 9, 9], [1, 15, 64])
   var waiting = ids_between(64, 264), seed = first_seed
-  for turn in 0..240 {  // Chance alone would leave one waiting in fewer than one run in 10^11.
+  for arrival in 0..240 {  // Chance alone would leave one waiting in fewer than one run in 10^11.
     filter = build(ids_between(0, 64), 1, seed)
     waiting.retain(id => not filter.covers(id))
-    seed = seed +% u64(gaps[turn % 3])
+    seed = seed +% u64(gaps[arrival % 3])
   }
 
   expect waiting.is_empty()
@@ -119,11 +119,11 @@ test "the estimate is the textbook's: 1% at 9.6 bits for each piece" {
 }
 
 test "another seed makes its mistakes on other ids" {
-  live = ids_between(0, 2000)
+  marked = ids_between(0, 2000)
   var garbage = ids_between(2000, 22_000)
   for seed in 0..3 {
     before = garbage.size
-    filter = build(live, 750, u64(seed))
+    filter = build(marked, 750, u64(seed))
     garbage.retain(id => filter.keeps(id))
     expect before / 5 < garbage.size < before * 3 / 10  // Three bits for each piece keep 24%.
   }

@@ -1,4 +1,4 @@
-fn census(live: Size, garbage: Size) -> Census { Census { live, garbage } }
+fn census(marked: Size, garbage: Size) -> Census { Census { marked, garbage } }
 
 fn spent(sizes: [TableSize?]) -> Int { sizes.sum(size => message_size(size)) }
 
@@ -15,7 +15,7 @@ test "equal nodes get equal shares" {
   expect divide(2098, [census(3200, 500), census(3200, 500)]) == [1000, 1000]
 }
 
-test "a node with no garbage gets nothing, and one with nothing live needs one byte" {
+test "a node with no garbage gets nothing, and one with nothing marked needs one byte" {
   expect divide(1000, [census(100, 0), census(0, 100), census(0, 0)]) == [none, 1, none]
 }
 
@@ -57,16 +57,20 @@ test "it's within 2% of the best split between two nodes" {
 
 fn garbage_removed(nodes: [Census], sizes: [TableSize?]) -> F64 {
   var total = 0.0
-  for i, node in nodes { total += F64(node.garbage) - expected_misses(node, sizes[i]) }
+  for i, node in nodes {
+    total += F64(node.garbage) - expected_leftovers(node, sizes[i])
+  }
+
   total
 }
 
-test "a turn buys a bit for each live piece, in whole bytes, or what the budget allows" {
-  (live, size, rest) = each((8000, 1000, some(951)), (8001, 1001, some(950)), (50_000, 2000, none))
-  expect divide(2049, [census(80_000, 9_000_000), census(live, 1)], 1) == [rest, size]
+test "a turn buys a bit for each marked piece, in whole bytes, or what the budget allows" {
+  (marked, size, rest) =
+    each((8000, 1000, some(951)), (8001, 1001, some(950)), (50_000, 2000, none))
+  expect divide(2049, [census(80_000, 9_000_000), census(marked, 1)], 1) == [rest, size]
 }
 
-test "a turn needs room for a message, and gets a byte even if nothing is live" {
+test "a turn needs room for a message, and gets a byte even if nothing is marked" {
   expect divide(each(0, 49), [census(100, 100), census(0, 1)], 1) == [none, none]
   expect divide(100, [census(100, 100), census(0, 1)], 1) == [1, 1]
 }

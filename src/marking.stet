@@ -1,6 +1,6 @@
 // Traces the live submissions, a few at a time, while residents go on changing the catalog.
 //
-// It misses whatever is attached to a submission that it has passed, or that was opened after it
+// It doesn't mark what's attached to a submission that it has passed, or that was opened after it
 // began. That's safe because attaching a piece also stores it, and nodes spare recent pieces.
 import ./bloom { PieceId }
 import ./catalog { Catalog, Submission }
@@ -65,10 +65,10 @@ pub fn Marking.by_node(self, catalog: Catalog, node_count: Size) -> List<List<Pi
   pieces
 }
 
-// Counts each node's pieces that were uploaded after marking began, and that it missed.
-pub fn Marking.missed_uploads(self, catalog: Catalog, node_count: Size) -> List<Size> {
+// Counts each node's pieces that were uploaded after marking began, and aren't marked.
+pub fn Marking.unmarked_uploads(self, catalog: Catalog, node_count: Size) -> List<Size> {
   claim result.size == node_count
-  claim every node, count in result { count == @missed_on(catalog, node) }
+  claim every node, count in result { count == @unmarked_uploads_on(catalog, node) }
 
   var counts: List<Size> = List.filled(node_count, 0)
   for piece in @first_upload..catalog.homes.size {
@@ -85,7 +85,7 @@ pub spec fn Marking.count_on(self, catalog: Catalog, node: Int) -> Int {
 }
 
 // How many of a node's pieces were uploaded after marking began, and aren't marked.
-pub spec fn Marking.missed_on(self, catalog: Catalog, node: Int) -> Int {
+pub spec fn Marking.unmarked_uploads_on(self, catalog: Catalog, node: Int) -> Int {
   range_list(@first_upload, catalog.homes.size).count(
     piece => @marks.get(piece) != true and catalog.homes.get(piece) is some(home) and home == node
   )

@@ -3,9 +3,9 @@ import ./helpers { at }
 import ./message { Terms }
 
 // A list for node 7 that spares what's stored from second 100 on, and expires at second 200.
-fn list_of(live: [PieceId], round: Round = 1) -> KeepList {
+fn list_of(marked: [PieceId], round: Round = 1) -> KeepList {
   terms = Terms { round, spare_from: at(100), expires: at(200) }
-  KeepList { node: 7, terms, filter: bloom.build(live, 64, u64(round)) }
+  KeepList { node: 7, terms, filter: bloom.build(marked, 64, u64(round)) }
 }
 
 fn node_with(pieces: [PieceId]) -> Node {
@@ -112,13 +112,13 @@ type LowId = u64 where it < 12
 type ShortStep = Int where 0 <= it <= 3
 type Step = store(LowId) | sweep(ShortStep)
 
-test "uploads between a sweep's steps make it miss nothing" (
+test "uploads between a sweep's steps make it skip nothing" (
   held: List<LowId>,
-  live: List<LowId>,
+  marked: List<LowId>,
   steps: List<Step>,
 ) {
   var node = node_with(held.map(id => u64(id)))
-  list = list_of(live.map(id => u64(id)))
+  list = list_of(marked.map(id => u64(id)))
   var expected = Set.of(node.held().filter(id => list.filter.keeps(id)))
   expect node.receive(message.encode(list), at(150)) == :accepted
 

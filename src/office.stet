@@ -1,4 +1,4 @@
-// Turns a finished marking into the round's messages.
+// Writes the round's messages from a finished marking.
 import parallel
 import splitmix
 import ./bloom { PieceId, TableSize }
@@ -53,36 +53,36 @@ pub fn messages(
     }
   }
 
-  live = marking.by_node(catalog, stored.size)
+  marked = marking.by_node(catalog, stored.size)
 
-  // The uploads that marking missed aren't garbage, and no filter could remove them.
-  spared = marking.missed_uploads(catalog, stored.size)
+  // Pieces that were uploaded during marking aren't garbage, even if they're unmarked.
+  spared = marking.unmarked_uploads(catalog, stored.size)
   census = List.filled_by(stored.size, node => {
-    Census { live: live[node].size, garbage: stored[node] - live[node].size - spared[node] }
+    Census { marked: marked[node].size, garbage: stored[node] - marked[node].size - spared[node] }
   })
 
   sizes = budget.divide(plan.budget, census, turns.next(plan.round, census))
-  parallel.filled_by(stored.size, node => message_for(plan, u32(node), live[node], sizes[node]))
+  parallel.filled_by(stored.size, node => message_for(plan, u32(node), marked[node], sizes[node]))
 }
 
 // Whether a node holds more pieces than were marked, or uploaded during marking.
 pub spec fn counts_garbage(catalog: Catalog, marking: Marking, stored: [Size], node: Int) -> Bool {
   stored.get(node) is some(held)
-    and held > marking.count_on(catalog, node) + marking.missed_on(catalog, node)
+    and held > marking.count_on(catalog, node) + marking.unmarked_uploads_on(catalog, node)
 }
 
-fn message_for(plan: Plan, node: NodeId, live: [PieceId], table: TableSize?) -> List<u8> {
+fn message_for(plan: Plan, node: NodeId, marked: [PieceId], table: TableSize?) -> List<u8> {
   claim result.size == budget.message_size(table)
   claim result.is_empty()
     or (message.decode(result) is some(list)
       and list.node == node
       and list.terms == plan.terms()
       and list.filter.seed == plan.hash_seed()
-      and list.filter.is_partial() == (8 * list.filter.bits.size < live.size)
-      and every piece in live { list.filter.keeps(piece) })
+      and list.filter.is_partial() == (8 * list.filter.bits.size < marked.size)
+      and every piece in marked { list.filter.keeps(piece) })
 
   size = table else return []
-  filter = bloom.build(live, size, plan.hash_seed())
+  filter = bloom.build(marked, size, plan.hash_seed())
   message.encode(KeepList { node, terms: plan.terms(), filter })
 }
 

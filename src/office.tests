@@ -19,7 +19,7 @@ fn sample_messages(plan: Plan) -> List<List<u8>> {
 
 fn decoded(bytes: [u8]) -> KeepList { message.decode(bytes) else panic("it's undamaged") }
 
-test "each node gets a list of its own live pieces, with times that allow for its clock" {
+test "each node gets a list of its own marked pieces, with times that allow for its clock" {
   for id, bytes in sample_messages(plan(4, 1000)) {
     list = decoded(bytes)
     expect list.node == id
@@ -61,7 +61,7 @@ test "the budget is divided by the real garbage, whatever is uploaded during mar
 
   marked = marking.by_node(catalog, 3)
   truth = List.filled_by(3, id => {
-    Census { live: marked[id].size, garbage: garbage.count(home => home == id) }
+    Census { marked: marked[id].size, garbage: garbage.count(home => home == id) }
   })
 
   stored: List<Size> = List.filled_by(3, id => catalog.homes.count(home => home == id))

@@ -84,7 +84,7 @@ test "every rule holds in every round, whatever the scenario" (
   }
 }
 
-test "with nothing new, each round catches most of what the last one missed" {
+test "with nothing new, each round catches most of what the last one left" {
   var simulation = Simulation(quiet)
   for _ in 0..3 {
     before = simulation.garbage()
@@ -96,7 +96,7 @@ test "with nothing new, each round catches most of what the last one missed" {
   expect simulation.garbage() == 0
 }
 
-test "with bytes to spare, small nodes' filters miss under 0.01 pieces each" {
+test "with bytes to spare, small nodes' filters leave under 0.01 pieces each" {
   scenario = Scenario { ..quiet, nodes: 3000, submissions: 3000, withdrawn: 90, budget: 1 << 30 }
   var simulation = Simulation(scenario)
   filters = simulation.run_round().count(outcome => outcome.sent_bytes > 0)
@@ -221,7 +221,7 @@ test "lists arrive after the first quarter, so too fast a clock finds them expir
   expect simulation.run_round().any(outcome => outcome.verdicts.has(:outdated)) == is_late
 }
 
-test "marking goes on while residents upload, and so misses some live pieces" {
+test "marking goes on while residents upload, and so leaves some live pieces unmarked" {
   var simulation = Simulation(Scenario { ..quiet, activity: 400 })
   pieces_before = simulation.city.catalog.homes.size
   marks = simulation.mark(simulation.plan()).marks

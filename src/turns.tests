@@ -1,5 +1,5 @@
 fn with_garbage(counts: [Size]) -> List<Census> {
-  counts.map(garbage => Census { live: 5, garbage })
+  counts.map(garbage => Census { marked: 5, garbage })
 }
 
 test "only every tenth round has a turn" {

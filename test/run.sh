@@ -21,7 +21,7 @@ sweep() {
   awk -v budget="$budget" '$3 > budget { exit 1 }' rows || fail "over budget with: $*"
 }
 
-# Six million pieces, at six bits for each live one. A filter should miss about 1 in 18.
+# Six million pieces, at six bits for each marked one. A filter should leave about 1 in 18.
 sweep 3700000 8 --submissions 1000000 --activity 0 --faults 0
 awk 'NR == 2 || NR == 3 { if ($5 * 15 > before) exit 1 } { before = $5 } END { if (before) exit 1 }' \
   rows || fail "the garbage didn't shrink to nothing"
