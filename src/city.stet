@@ -169,7 +169,7 @@ pub fn City.stored_counts(self) -> List<Size> { @sites.map(site => site.node.pie
 pub fn City.deliver(edit self, node: NodeId, bytes: [u8], time: Moment) -> Verdict {
   claim every piece: Size { @stored_at(piece) == (old self).stored_at(piece) }
 
-  // A list is only taken up if it's undamaged, at its own node, and unexpired by that node's clock.
+  // A keep list is only taken up if it's undamaged, at its own node, and unexpired by its clock.
   claim every id: Size {
     @keep_list(id) == (old self).keep_list(id)
       or (id == node

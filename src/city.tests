@@ -81,7 +81,7 @@ test "a clock that's slower than stated loses pieces, and that's noticed" {
   expect race_with_marking(-1m - 1us) == Discards { lost: 3 }
 }
 
-test "a list is outdated when the next round begins, even on the slowest clock" {
+test "a keep list is outdated when the next round begins, even on the slowest clock" {
   var city = small_city()
   city.set_clock(0, -1m)
   bytes = city.mark()
@@ -89,14 +89,14 @@ test "a list is outdated when the next round begins, even on the slowest clock" 
   expect city.sweep(1, plan.next_begins) == [Discards {}]
 }
 
-// The list expires at second 1,940 by the node's clock. This is when that is by the office's.
+// The keep list expires at second 1,940 by the node's clock. This is when that is by the office's.
 table Skew | offset: Duration | expiry: Moment {
   slow     | -1m              | at(2000)
   right    | 0s               | at(1940)
   fast     | 1m               | at(1880)
 }
 
-test "a node judges an arriving list by its own clock" {
+test "a node judges an arriving keep list by its own clock" {
   skew = each(Skew.all)
   var city = small_city()
   city.set_clock(0, skew.offset)

@@ -1,5 +1,5 @@
-// What residents really did, as a list of events that can be played in a city. Drafts and pieces
-// are numbered as they appear, which is how the catalog will number them.
+// What residents really did, as events that can be played in a city. Drafts and pieces are numbered
+// as they appear, which is how the catalog will number them.
 import ./catalog { Attachment, SubmissionId }
 import ./city { City }
 import ./message { NodeId }

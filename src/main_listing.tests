@@ -2,7 +2,7 @@
 import server/scenarios
 import ./main { expect_report }
 
-test "the list follows a shared file, and one that's swept and then reused" with scenarios {
+test "the listing follows a shared file, and one that's swept and then reused" with scenarios {
   expect_report(
     "--history history.txt --nodes 3 --rounds 3 --faults 0 --list",
     history: """
@@ -160,7 +160,7 @@ test "a file that moves behind marking's back is spared" with scenarios {
   )
 }
 
-test "the list names what partial filters discard, and what they leave" with scenarios {
+test "the listing names what partial filters discard, and what they leave" with scenarios {
   expect_report(
     "--history history.txt --nodes 1 --rounds 4 --faults 0 --budget 50 --list",
     history: """

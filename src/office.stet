@@ -126,8 +126,8 @@ pub proof fn recent_piece_is_spared(
   claim not may_discard(list, piece, stored, clock)
 }
 
-// Once the next round has begun, this round's list can't discard anything.
-pub proof fn outdated_list_discards_nothing(
+// Once the next round has begun, this round's keep list can't discard anything.
+pub proof fn outdated_keep_list_discards_nothing(
   plan: Plan,
   list: KeepList,
   piece: PieceId,

@@ -19,7 +19,7 @@ fn sample_messages(plan: Plan) -> List<List<u8>> {
 
 fn decoded(bytes: [u8]) -> KeepList { message.decode(bytes) else panic("it's undamaged") }
 
-test "each node gets a list of its own marked pieces, with times that allow for its clock" {
+test "each node gets a keep list of its own pieces, with times that allow for its clock" {
   for id, bytes in sample_messages(plan(4, 1000)) {
     list = decoded(bytes)
     expect list.node == id

@@ -30,7 +30,8 @@ pub fn node_row(node: Size, outcomes: [Outcome]) -> Text {
   summed_row(padded_label(node_label(node), outcomes.size), [outcomes[node]])
 }
 
-// The list's lines are bytes, since a file's name needn't be UTF-8.
+// This and `left_line` make the listing that `--list` asks for. Its lines are bytes, since a file's
+// name needn't be UTF-8.
 pub fn move_line(history: History, move: Move) -> List<u8> {
   label = match move.kind {
     :discarded => "  discarded"

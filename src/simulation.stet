@@ -2,7 +2,7 @@
 //
 //   first quarter   the office marks, and then sends its messages
 //   second quarter  the nodes sweep
-//   second half     slack, so that a sweep ends before its list expires, even on a fast clock
+//   second half     slack, so that a sweep ends before its keep list expires, even on a fast clock
 import random { Rng }
 import ./catalog { SubmissionId }
 import ./city { City, ClockError, NodeCount }
@@ -37,7 +37,7 @@ pub data Scenario {
   notes_moves: Bool = false,
 }
 
-// A list expires early by the clock error, and a fast clock takes as much again off the slack.
+// A keep list expires early by the clock error, and a fast clock takes as much again off the slack.
 pub fn has_time_to_sweep(interval: Duration, clock_error: Duration) -> Bool {
   clock_error <= interval / 4
 }
@@ -116,7 +116,7 @@ pub fn Simulation.run_round(edit self) -> List<Outcome> {
     }
   }
 
-  // Nodes only sweep against this round's lists, whose hashing no other round has.
+  // Nodes only sweep against this round's keep lists, whose hashing no other round has.
   claim before City.sweep(city, _, _) {
     every node: Size {
       if city.keep_list(node) is some(list) {
@@ -146,13 +146,13 @@ pub fn Simulation.run_round(edit self) -> List<Outcome> {
   plan = @plan()
   var outcomes = List.filled(@scenario.nodes, Outcome {})
   @deliver(@network.take_delayed(), plan.began, edit outcomes)
-  prove has_no_lists(@city)
+  prove has_no_keep_lists(@city)
   marking = @mark(plan)
   @send(plan, marking, edit outcomes)
   @sweep(plan, edit outcomes)
   for tick in 2 * ticks_per_phase..ticks_per_round {
     invariant spares_recent(old @city, @city, plan)
-    invariant has_no_lists(@city)
+    invariant has_no_keep_lists(@city)
     invariant @workload.has_reached(tick_start(plan, tick))
 
     @pass_tick(plan, tick)
@@ -189,11 +189,11 @@ fn Simulation.mark(edit self, plan: Plan) -> Marking {
 
 fn Simulation.send(edit self, plan: Plan, marking: Marking, edit outcomes: [Outcome]) {
   proved require plan.clock_error == @city.clock_error
-  proved require has_no_lists(@city) and @network.delayed.is_empty()
+  proved require has_no_keep_lists(@city) and @network.delayed.is_empty()
   proved require is_marked_or_recent(@city, marking, plan)
   proved require @has_turns_in_time(plan.round - 1) and plan.budget == @scenario.budget
   claim @has_turns_in_time(plan.round)
-  claim has_safe_lists(@city, plan)
+  claim has_safe_keep_lists(@city, plan)
   claim spares_recent(old @city, @city, plan)
   claim every late in @network.delayed {
     is_outdated_from(late.bytes, plan.next_begins, plan.clock_error)
@@ -207,16 +207,16 @@ fn Simulation.send(edit self, plan: Plan, marking: Marking, edit outcomes: [Outc
 }
 
 fn Simulation.sweep(edit self, plan: Plan, edit outcomes: [Outcome]) {
-  proved require plan.clock_error == @city.clock_error and has_safe_lists(@city, plan)
+  proved require plan.clock_error == @city.clock_error and has_safe_keep_lists(@city, plan)
   proved require @workload.has_reached(plan.began)
   claim @workload.has_reached(tick_start(plan, 2 * ticks_per_phase))
-  claim has_no_lists(@city)
+  claim has_no_keep_lists(@city)
   claim spares_recent(old @city, @city, plan)
 
   for tick in ticks_per_phase..2 * ticks_per_phase {
-    invariant has_safe_lists(@city, plan)
+    invariant has_safe_keep_lists(@city, plan)
     invariant spares_recent(old @city, @city, plan)
-    invariant tick < 2 * ticks_per_phase or has_no_lists(@city)
+    invariant tick < 2 * ticks_per_phase or has_no_keep_lists(@city)
 
     for node, discards in @city.sweep(2 * ticks_per_phase - tick, tick_start(plan, tick)) {
       outcomes[node].discarded += discards.garbage
@@ -310,7 +310,7 @@ pub spec fn Simulation.is_between_rounds(self) -> Bool {
   next_begins = Moment.epoch() + @scenario.interval * (Int(@round) + 1)
   @has_turns_in_time(@round)
     and @workload.has_reached(next_begins)
-    and has_no_lists(@city)
+    and has_no_keep_lists(@city)
     and every late in @network.delayed {
       is_outdated_from(late.bytes, next_begins, @city.clock_error)
     }
@@ -323,7 +323,7 @@ spec fn Simulation.has_turns_in_time(self, round: Int) -> Bool {
   }
 }
 
-spec fn has_no_lists(city: City) -> Bool {
+spec fn has_no_keep_lists(city: City) -> Bool {
   every node: Size { city.keep_list(node) is none }
 }
 
@@ -332,8 +332,8 @@ spec fn is_outdated_from(bytes: [u8], time: Moment, clock_error: Duration) -> Bo
   if message.decode(bytes) is some(list) { list.terms.expires <= time - clock_error } else { true }
 }
 
-// Every list is this round's, and its filter keeps all its node's live pieces that aren't recent.
-spec fn has_safe_lists(city: City, plan: Plan) -> Bool {
+// Every keep list is this round's, and keeps all of its node's live pieces that aren't recent.
+spec fn has_safe_keep_lists(city: City, plan: Plan) -> Bool {
   every node: Size {
     if city.keep_list(node) is some(list) {
       list.terms == plan.terms() and list.filter.seed == plan.hash_seed() and every piece: Size {

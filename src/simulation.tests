@@ -140,7 +140,7 @@ test "on a wholly faulty network, nothing is accepted and nothing is discarded" 
   expect simulation.garbage() == before
 }
 
-test "at the greatest clock error, every sweep finishes before its list expires" {
+test "at the greatest clock error, every sweep finishes before its keep list expires" {
   var simulation = Simulation(Scenario { ..quiet, nodes: 20, budget: 1 << 20, clock_error: 6h })
   expect simulation.garbage() > 1000
   _ = simulation.run_round()
@@ -215,7 +215,7 @@ test "a sweep is spread evenly over the round's second quarter" {
   expect 0 <= swept - before * quarters_swept / 4 < ticks_per_phase
 }
 
-test "lists arrive after the first quarter, so too fast a clock finds them expired" {
+test "keep lists arrive after the first quarter, so too fast a clock finds them expired" {
   (error, is_late) = each((9h - 1us, false), (9h, true))  // 6h + error against 24h - error
   var simulation = Simulation(Scenario { ..quiet, nodes: 20, budget: 1 << 20, clock_error: error })
   expect simulation.run_round().any(outcome => outcome.verdicts.has(:outdated)) == is_late

@@ -78,16 +78,16 @@ sweep 200000 8 --history history --list
 [ $(($(date +%s) - began)) -lt 60 ] || fail "a million events took a minute"
 grep -qx 'Not played: 100,000 events after the last round.' out || fail "the tenth day was played"
 
-# The list accounts for every discard, for the garbage, and for all 1,125,000 pieces of nine days.
+# The listing accounts for every discard, the garbage, and all 1,125,000 pieces of nine days.
 discarded=$(grep -c '^  discarded: ' out)
 again=$(grep -c '^  uploaded again: ' out)
 left=$(grep -c '^Left: ' out)
 awk -v discarded="$discarded" -v again="$again" -v left="$left" '
   { sum += $4 }
   END { exit !(sum == discarded && $5 == left && $2 + $5 == 1125000 - discarded + again) }
-' rows || fail "the list doesn't add up to the table"
+' rows || fail "the listing doesn't add up to the table"
 
-# Without the list, and from a pipe, the rest of the report is the same.
+# Without the listing, and from a pipe, the rest of the report is the same.
 grep -v -e '^  discarded: ' -e '^  uploaded again: ' -e '^Left: ' out > unlisted
 cat history | "$PROGRAM" --history - | cmp -s - unlisted || fail "--list changed the report"
 
