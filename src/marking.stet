@@ -50,7 +50,7 @@ fn mark(edit marks: [Bool], submission: Submission) {
 pub fn Marking.by_node(self, catalog: Catalog, node_count: Size) -> List<List<PieceId>> {
   require @marks.size <= catalog.homes.size
   claim result.size == node_count
-  claim every node, pieces in result { pieces.size == @count_on(catalog, node) }
+  claim every node, pieces in result { pieces == @marked_on(catalog, node) }
   claim every piece, is_marked in @marks {
     if is_marked {
       catalog.homes[piece] < node_count and result[catalog.homes[piece]].has(u64(piece))
@@ -78,10 +78,11 @@ pub fn Marking.unmarked_uploads(self, catalog: Catalog, node_count: Size) -> Lis
   counts
 }
 
-// How many marked pieces a node has.
-pub spec fn Marking.count_on(self, catalog: Catalog, node: Int) -> Int {
+// A node's marked pieces, in order.
+pub spec fn Marking.marked_on(self, catalog: Catalog, node: Int) -> [PieceId] {
   range_list(0, @marks.size)
-    .count(piece => @marks[piece] and catalog.homes.get(piece) is some(home) and home == node)
+    .filter(piece => @marks[piece] and catalog.homes.get(piece) is some(home) and home == node)
+    .map(piece => u64(piece))
 }
 
 // How many of a node's pieces were uploaded after marking began, and aren't marked.

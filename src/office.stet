@@ -31,16 +31,7 @@ pub fn messages(
   claim result.size == stored.size
   claim result.sum(bytes => bytes.size) <= plan.budget
   claim every node, bytes in result {
-    bytes.is_empty()
-      or (message.decode(bytes) is some(list)
-        and list.node == node
-        and list.terms == plan.terms()
-        and list.filter.seed == plan.hash_seed()
-        and list.filter.is_partial()
-          == (8 * list.filter.bits.size < marking.count_on(catalog, node))
-        and every piece, is_marked in marking.marks {
-          if is_marked and catalog.homes[piece] == node { list.filter.keeps(u64(piece)) }
-        })
+    bytes.is_empty() or is_good_message(bytes, plan, node, marking.marked_on(catalog, node))
   }
 
   // A node with garbage that gets no message is no further from its turn.
@@ -65,21 +56,25 @@ pub fn messages(
   parallel.filled_by(stored.size, node => message_for(plan, u32(node), marked[node], sizes[node]))
 }
 
+// Whether a message reads back as this round's keep list for the node, and keeps its marked pieces.
+pub spec fn is_good_message(bytes: [u8], plan: Plan, node: Int, marked: [PieceId]) -> Bool {
+  message.decode(bytes) is some(list)
+    and list.node == node
+    and list.terms == plan.terms()
+    and list.filter.seed == plan.hash_seed()
+    and list.filter.is_partial() == (8 * list.filter.bits.size < marked.size)
+    and every piece in marked { list.filter.keeps(piece) }
+}
+
 // Whether a node holds more pieces than were marked, or uploaded during marking.
 pub spec fn counts_garbage(catalog: Catalog, marking: Marking, stored: [Size], node: Int) -> Bool {
   stored.get(node) is some(held)
-    and held > marking.count_on(catalog, node) + marking.unmarked_uploads_on(catalog, node)
+    and held > marking.marked_on(catalog, node).size + marking.unmarked_uploads_on(catalog, node)
 }
 
 fn message_for(plan: Plan, node: NodeId, marked: [PieceId], table: TableSize?) -> List<u8> {
   claim result.size == budget.message_size(table)
-  claim result.is_empty()
-    or (message.decode(result) is some(list)
-      and list.node == node
-      and list.terms == plan.terms()
-      and list.filter.seed == plan.hash_seed()
-      and list.filter.is_partial() == (8 * list.filter.bits.size < marked.size)
-      and every piece in marked { list.filter.keeps(piece) })
+  claim result.is_empty() or is_good_message(result, plan, node, marked)
 
   size = table else return []
   filter = bloom.build(marked, size, plan.hash_seed())
