@@ -89,8 +89,12 @@ pub fn Plan.terms(self) -> Terms {
 pub fn Plan.hash_seed(self) -> u64 { hash_base(@seed) +% u64(@round) }
 
 // A run's rounds count their hashing from this. A round has 32 bits, so neighboring seeds' bases
-// are 2^32 apart. The seed's top half doesn't fit above that, and is mixed in. Seed 1's base is 1.
-pub fn hash_base(seed: u64) -> u64 { ((seed -% 1) <<% 32) +% splitmix.mix(seed >> 32) +% 1 }
+// are 2^32 apart. The seed's top half doesn't fit above that, and is mixed in.
+pub fn hash_base(seed: u64) -> u64 { (seed <<% 32) +% splitmix.mix(seed >> 32) -% base_offset }
+
+// This gives the default seed, 1, the base 1. Any offset would hash as well, but the reports that
+// users already have, such as README.md's, were made with this one and have to stay the same.
+const base_offset: u64 = 0xffff_ffff
 
 pub proof fn hashing_changes(a: Plan, b: Plan) {
   require a.seed == b.seed, a.round != b.round

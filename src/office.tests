@@ -89,3 +89,7 @@ test "seeds that are a bit or a step apart share no hashing in a year of rounds"
 
   expect hashings.size == 365 * seeds.size
 }
+
+test "the default seed counts its hashing from 1, and the next seed from 2^32 more" {
+  expect hash_base(1) == 1 and hash_base(2) == 0x1_0000_0001
+}
