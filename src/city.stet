@@ -7,7 +7,7 @@ import ./message { KeepList, NodeId }
 import ./moves { Move, MoveKind, times_moved }
 import ./node { Verdict, may_discard }
 import ./references { Discards, Holdings, References }
-import ./site { Arrival, Site }
+import ./site { Site }
 
 pub type NodeCount = Int where 1 <= it <= 0xffff_ffff  // A message names its node in 32 bits.
 pub type ClockError = Duration where it >= 0s, "can't be negative"
@@ -15,6 +15,7 @@ pub type ClockError = Duration where it >= 0s, "can't be negative"
 pub type City {
   pub readonly catalog: Catalog = Catalog(),
   pub readonly clock_error: ClockError,  // the most that a node's clock differs from the office's
+  pub readonly notes_moves: Bool,  // It takes time and memory, so it's only done if it's asked for.
   sites: List<Site>,
   references: References = References(),
 }
@@ -32,17 +33,17 @@ pub type City {
   }
 
   // Each time a piece leaves a node or comes back, exactly one move is noted, and at no other time.
-  // `store` is only ever a part of `upload`, `attach` or `reopen`, which this covers.
-  claim every method except [store, take_moves] {
-    @sites.size == (old @sites).size
-      and every id, site in @sites { site.has_noted((old @sites)[id], (old @catalog).homes.size) }
+  // `note_reuploads` and `store` are only ever parts of the methods that this covers.
+  claim every method except [note_reuploads, store, take_moves] {
+    @notes_moves == old @notes_moves
+      and @sites.size == (old @sites).size
+      and if @notes_moves {
+        every id, site in @sites { site.has_noted((old @sites)[id], (old @catalog).homes.size) }
+      }
   }
 
 pub fn City.new(nodes: NodeCount, clock_error: ClockError, notes_moves: Bool = false) -> City {
-  claim every site in result.sites { site.log.is_on == notes_moves }
-
-  sites = List.filled_by(nodes, id => Site(u32(id), notes_moves))
-  City { clock_error, sites }
+  City { clock_error, notes_moves, sites: List.filled_by(nodes, id => Site(u32(id))) }
 }
 
 pub fn City.node_count(self) -> Size { @sites.size }
@@ -68,7 +69,7 @@ pub fn City.upload(edit self, draft: SubmissionId, homes: [NodeId], time: Moment
 
   attachment = @catalog.register(homes)
   @references.register(attachment, time)
-  @store(attachment, :first_upload, time)
+  @store(attachment, time)
   @catalog.attach(draft, attachment)
   @references.add_holder(attachment)
 }
@@ -81,35 +82,47 @@ pub fn City.attach(edit self, draft: SubmissionId, attachment: Attachment, time:
 
   claim @follows(old self, time)
 
-  @store(attachment, :reattachment, time)
+  @note_reuploads(attachment)
+  @store(attachment, time)
   @catalog.attach(draft, attachment)
   @references.add_holder(attachment)
 }
 
 // Stores each of a file's pieces on its node, at that node's time. Every way of attaching comes
 // through here, since marking relies on the pieces being stored anew.
-fn City.store(edit self, attachment: Attachment, arrival: Arrival, time: Moment) {
+fn City.store(edit self, attachment: Attachment, time: Moment) {
   claim @has_stored_only(old self, attachment.first, attachment.end, time)
   claim every id, site in @sites {
     site.has_gained((old @sites)[id], @catalog, attachment.first, attachment.end)
   }
 
-  spec uploaded = if arrival is :first_upload {
-    attachment.first
-  } else {
-    (old @catalog).homes.size
-  }
-
-  claim every id, site in @sites { site.has_noted((old @sites)[id], uploaded) }
-
   for piece in attachment.first..attachment.end {
     invariant @has_stored_only(old self, attachment.first, piece, time)
+
+    @sites[@catalog.homes[piece]].store(piece, time)
+  }
+}
+
+// Notes which of an earlier file's pieces `store` is about to bring back. It's a pass of its own,
+// since even a test for each piece in `store` slows the runs that note nothing.
+fn City.note_reuploads(edit self, attachment: Attachment) {
+  claim if @notes_moves {
+    every id, site in @sites {
+      site.has_noted_reuploads((old @sites)[id], @catalog, attachment.first, attachment.end)
+    }
+  } else {
+    identical(self, old self)
+  }
+
+  if not @notes_moves { return }
+  for piece in attachment.first..attachment.end {
     invariant every id, site in @sites {
-      site.has_gained((old @sites)[id], @catalog, attachment.first, piece)
-        and site.has_noted((old @sites)[id], uploaded)
+      site.has_noted_reuploads((old @sites)[id], @catalog, attachment.first, piece)
     }
 
-    @sites[@catalog.homes[piece]].store(piece, arrival, time)
+    // The lookup is only inlined if it's in this loop, and not in a method of Site.
+    edit site = @sites[@catalog.homes[piece]]
+    if not site.node.pieces.has(u64(piece)) { site.note_reupload(piece) }
   }
 }
 
@@ -149,8 +162,12 @@ pub fn City.reopen(edit self, draft: SubmissionId, time: Moment) {
     }
 
     invariant every id, site in @sites { site.has_all_of((old @sites)[id]) }
+    invariant if @notes_moves {
+      every id, site in @sites { site.has_noted((old @sites)[id], @catalog.homes.size) }
+    }
 
-    @store(attachment, :reattachment, time)
+    @note_reuploads(attachment)
+    @store(attachment, time)
   }
 
   @catalog.reopen(draft)
@@ -201,9 +218,14 @@ pub fn City.sweep(edit self, steps_left: Size, time: Moment) -> List<Discards> {
   parallel.map_parts(edit @sites, one_each, (at, edit part) => {
     invariant every id in at..@sites.size { identical(@sites[id], (old @sites)[id]) }
     invariant every id in 0..at { @sites[id].has_swept((old @sites)[id], steps_left, time) }
-    invariant every id in 0..at { @sites[id].has_noted((old @sites)[id], @catalog.homes.size) }
+    invariant if @notes_moves {
+      every id in 0..at { @sites[id].has_noted((old @sites)[id], @catalog.homes.size) }
+    }
 
-    @references.judge_discards(part[0].sweep(steps_left, time))
+    edit site = part[0]
+    discarded = site.sweep(steps_left, time)
+    if @notes_moves { site.note_discards(discarded) }
+    @references.judge_discards(discarded)
   })
 }
 
@@ -217,9 +239,7 @@ pub fn City.take_moves(edit self) -> List<Move> {
 
   claim every at in 1..result.size { result[at - 1].piece <= result[at].piece }
   claim every id, site in @sites {
-    site.log.moves.is_empty()
-      and site.log.is_on == (old @sites)[id].log.is_on
-      and identical(site.node, (old @sites)[id].node)
+    site.log.moves.is_empty() and identical(site.node, (old @sites)[id].node)
   }
 
   var moves = List<Move>()

@@ -25,17 +25,15 @@ pub fn References.register(edit self, attachment: Attachment, time: Moment) {
 pub fn References.add_holder(edit self, attachment: Attachment) {
   claim @has_changed_by(old self, attachment, 1)
 
-  for piece in attachment.first..attachment.end {
-    edit usage = @usage[piece]
-    usage = if usage is :live(holders) { :live(holders + 1) } else { :live(1) }
+  for edit usage in @usage[attachment.first..attachment.end] {
+    if edit usage is :live(holders) { holders += 1 } else { usage = :live(1) }
   }
 }
 
 pub fn References.remove_holder(edit self, attachment: Attachment, time: Moment) {
   claim @has_changed_by(old self, attachment, -1)
 
-  for piece in attachment.first..attachment.end {
-    edit usage = @usage[piece]
+  for edit usage in @usage[attachment.first..attachment.end] {
     :live(holders) = usage else panic("a draft's pieces are live")
     usage = if holders > 1 { :live(holders - 1) } else { :orphaned(time) }
   }

@@ -9,24 +9,16 @@ import ./node { Node, Verdict, may_discard }
 pub type Site {
   pub readonly node: Node,
   pub readonly clock_offset: Duration = 0s,
-  pub readonly log: MoveLog,
+  pub readonly log: MoveLog = MoveLog(),
 }
 
-// How a piece comes to be stored.
-pub type Arrival = first_upload | reattachment
-
-pub fn Site.new(id: NodeId, notes_moves: Bool) -> Site {
-  Site { node: Node(id), log: MoveLog(notes_moves) }
-}
+pub fn Site.new(id: NodeId) -> Site { Site { node: Node(id) } }
 
 pub fn Site.set_clock(edit self, offset: Duration) { @clock_offset = offset }
 
 pub fn Site.clock(self, time: Moment) -> Moment { time + @clock_offset }
 
-pub fn Site.store(edit self, piece: Size, arrival: Arrival, time: Moment) {
-  if arrival is :reattachment { @log.note_reattachment(piece, @node.pieces) }
-  @node.store(u64(piece), @clock(time))
-}
+pub fn Site.store(edit self, piece: Size, time: Moment) { @node.store(u64(piece), @clock(time)) }
 
 pub fn Site.receive(edit self, bytes: [u8], time: Moment) -> Verdict {
   @node.receive(bytes, @clock(time))
@@ -36,16 +28,18 @@ pub fn Site.receive(edit self, bytes: [u8], time: Moment) -> Verdict {
 pub fn Site.sweep(edit self, steps_left: Size, time: Moment) -> List<PieceId> {
   require steps_left > 0
 
-  discarded = @node.sweep(@node.unswept.ceil_div(steps_left), @clock(time))
-  @log.note_discards(discarded)
-  discarded
+  @node.sweep(@node.unswept.ceil_div(steps_left), @clock(time))
 }
+
+pub fn Site.note_discards(edit self, pieces: [PieceId]) { @log.note_discards(pieces) }
+
+pub fn Site.note_reupload(edit self, piece: Size) { @log.note_reupload(piece) }
 
 pub fn Site.take_moves(edit self) -> List<Move> { @log.take_moves() }
 
 // Whether the node has gained just those of the pieces from `first` to `end` that belong on it.
 pub spec fn Site.has_gained(self, before: Site, catalog: Catalog, first: Size, end: Size) -> Bool {
-  every piece: Size {
+  @log == before.log and every piece: Size {
     @node.pieces.has(u64(piece))
       == (before.node.pieces.has(u64(piece))
         or (first <= piece < end and catalog.homes.get(piece) == @node.id))
@@ -71,18 +65,34 @@ pub spec fn Site.has_swept(self, before: Site, steps_left: Size, time: Moment) -
     }
 }
 
-// Whether the log, if it's on, has gained just the moves that the node's pieces have made. Those
-// below `uploaded` had been uploaded before, so they're the ones that can come back.
+// Whether the log has gained just the moves that the node's pieces have made. Those below
+// `uploaded` had been uploaded before, so they're the ones that can come back.
 pub spec fn Site.has_noted(self, before: Site, uploaded: Size) -> Bool {
-  @log.is_on == before.log.is_on
-    and if @log.is_on {
-      every piece: Size {
-        (had, has) = (before.node.pieces.has(u64(piece)), @node.pieces.has(u64(piece)))
-        @log.times(piece, :discarded)
-            == before.log.times(piece, :discarded) + if had and not has { 1 } else { 0 }
-          and @log.times(piece, :uploaded_again)
-            == before.log.times(piece, :uploaded_again)
-              + if piece < uploaded and has and not had { 1 } else { 0 }
-      }
-    }
+  every piece: Size {
+    (had, has) = (before.node.pieces.has(u64(piece)), @node.pieces.has(u64(piece)))
+    @log.times(piece, :discarded)
+        == before.log.times(piece, :discarded) + if had and not has { 1 } else { 0 }
+      and @log.times(piece, :uploaded_again)
+        == before.log.times(piece, :uploaded_again)
+          + if piece < uploaded and has and not had { 1 } else { 0 }
+  }
+}
+
+// Whether the only change is a re-upload in the log for each of the pieces from `first` to `end`
+// that belongs on the node and isn't there.
+pub spec fn Site.has_noted_reuploads(
+  self,
+  before: Site,
+  catalog: Catalog,
+  first: Size,
+  end: Size,
+) -> Bool {
+  identical(self, Site { ..before, log: @log }) and every piece: Size {
+    is_swept = first <= piece < end
+      and catalog.homes.get(piece) == @node.id
+      and not @node.pieces.has(u64(piece))
+    @log.times(piece, :discarded) == before.log.times(piece, :discarded)
+      and @log.times(piece, :uploaded_again)
+        == before.log.times(piece, :uploaded_again) + if is_swept { 1 } else { 0 }
+  }
 }
