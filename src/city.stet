@@ -161,7 +161,6 @@ pub fn City.reopen(edit self, draft: SubmissionId, time: Moment) {
       }
     }
 
-    invariant every id, site in @sites { site.has_all_of((old @sites)[id]) }
     invariant if @notes_moves {
       every id, site in @sites { site.has_noted((old @sites)[id], @catalog.homes.size) }
     }

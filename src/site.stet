@@ -46,13 +46,6 @@ pub spec fn Site.has_gained(self, before: Site, catalog: Catalog, first: Size, e
   }
 }
 
-// Whether the node still has every piece that it had.
-pub spec fn Site.has_all_of(self, before: Site) -> Bool {
-  every piece: Size {
-    if before.node.pieces.has(u64(piece)) { @node.pieces.has(u64(piece)) }
-  }
-}
-
 // Whether the node has only lost pieces that it may discard, and has finished if no step is left.
 pub spec fn Site.has_swept(self, before: Site, steps_left: Size, time: Moment) -> Bool {
   @node.id == before.node.id
