@@ -1,23 +1,35 @@
 # bloomsweep
 
-Simulates garbage collection across a consultation office's storage nodes. In each round, the office
-traces its live submissions, divides a byte budget among the nodes, and sends each a Bloom filter of
-the pieces to keep. The nodes sweep while residents go on uploading, their clocks disagree and the
-network mishandles messages. A filter keeps some garbage by mistake, but the hashing changes each
-round, so later filters catch it. A filter with fewer bits than its node has marked pieces is
-partial: it covers only a part of the node, which changes with the hashing. So a small budget still
-cleans a large node, slowly.
+A city's consultation office keeps residents' uploads on several storage nodes. When a resident
+withdraws a draft, its files stay on the nodes and waste space. bloomsweep simulates a way to clean
+them up that sends each node only a small message. It's for whoever plans or runs such storage, and
+wants to see how quickly a given number of bytes would clean it, on a made-up city or on the
+office's own history. It only simulates, and never touches a real node.
 
-The budget goes where it should remove the most garbage, but in rounds 10, 20, 30 and so on, one
-node has a turn and is served first. It's the next by number on which the office counts garbage,
-wrapping round. So if the budget is at least 50, a node that keeps having garbage counted is sent a
-filter within ten rounds for each node in the city, which is 80 rounds with eight nodes. A turn is
-used up even if the network mishandles its message, and one filter may not clean the whole node.
+## How the cleaning works
+
+Each file is stored as *pieces*, and each piece is on one node. A piece is *live* if a published
+submission or an open draft has its file. Any other piece on a node is *garbage*.
+
+The cleaning goes in *rounds*, which last a day unless you choose otherwise. In each round:
+
+1. The office goes through its published submissions and open drafts, and notes their pieces. Those
+   pieces are *marked*.
+2. It divides a *budget* of bytes among the nodes, and sends them Bloom filters of their marked
+   pieces. A *filter* is a small table of bits that may wrongly say to keep a piece, but never
+   wrongly says to discard one.
+3. Each node *sweeps*, which means that it discards the pieces that its filter doesn't keep. It
+   spares any that were uploaded or reattached after marking began.
+
+All the while, residents go on uploading, the nodes' clocks disagree, and the network mishandles
+some of the messages. A filter keeps some garbage by mistake, but the hashing changes each round, so
+later filters catch it.
 
 ## Running it
 
-Build it with `stet build -o tmp/bloomsweep`. With no new submissions, the garbage dwindles:
+Build it, and then run it on a made-up city. With no new submissions, the garbage dwindles:
 
+    $ stet build -o tmp/bloomsweep
     $ tmp/bloomsweep --activity 0 --rounds 6 --faults 10
     Start: 631,025 pieces on 8 nodes, 142,396 of them garbage.
     Budget: 200,000 bytes a round.
@@ -32,10 +44,22 @@ Build it with `stet build -o tmp/bloomsweep`. With no new submissions, the garba
 
     No live piece was discarded.
 
-`live` and `garbage` count the pieces on the nodes as the round ends. `missed` is the part of that
-garbage that has been garbage ever since the round began. `filters` says how many were sent, how
-many of those were partial, as in `3 sent (1 partial)`, and what the nodes made of those that
-arrived, including late ones from the round before.
+Each row of the report is one round.
+
+| Column | What it gives |
+|-|-|
+| `live` | The live pieces on the nodes as the round ends. |
+| `bytes sent` | The size of all the round's messages. |
+| `discarded` | The pieces of garbage that the nodes discarded. |
+| `garbage` | The pieces of garbage that are still on the nodes as the round ends. |
+| `missed` | The part of that garbage that has been garbage ever since the round began. |
+| `filters` | How many filters were sent, and what the nodes made of those that arrived. |
+
+A filter that arrives is `accepted`, or else refused as `damaged`, `misaddressed` or `outdated`.
+Those counts include late filters from the round before. In round 1 above, one filter went to the
+wrong node and one didn't arrive, so two nodes weren't swept.
+
+Here are some other runs to try:
 
     tmp/bloomsweep --budget 30K --nodes 4 --by-node   # a tight budget, so some nodes wait
     tmp/bloomsweep --budget 2K --rounds 365           # a thin link, so filters are partial
@@ -45,10 +69,19 @@ arrived, including late ones from the round before.
 
 The city is made up from `--seed`, unless there's a history, and the same options and history always
 give the same report. No other file is read, and none is written. The exit code is 2 for a wrong
-option or a bad or unreadable history, and 1 if a live piece was discarded, which would be a bug. A
-city that's too large for memory ends the run with 102. With 19 million pieces on eight nodes and
-four cores, making the city takes about 4 seconds and 1.4 GB, and a round about half a second. The
-message format is at the top of src/message.stet.
+option or a bad or unreadable history, and 1 if a live piece was discarded, which would be a bug.
+
+## When the budget is small
+
+The budget goes where it should remove the most garbage, so some nodes may get no filter in a round.
+
+A filter with fewer bits than its node has marked pieces is *partial*, and the report counts those,
+as in `3 sent (1 partial)`. It covers only a part of the node, which changes with the hashing. So a
+small budget still cleans a large node, slowly. Any other filter covers the whole node.
+
+So that no node waits for ever, one node has a *turn* in rounds 10, 20, 30 and so on, and is served
+first. It's the next by number on which the office counts garbage, wrapping round. A turn is used up
+even if the network mishandles its message, and one filter may not clean the whole node.
 
 ## Playing a history
 
@@ -94,87 +127,94 @@ that's left. Its lines go by the files' order of upload, then by piece, then as 
     Not played: 1 event after the last round.
     No live piece was discarded.
 
-A million events with files of a few pieces take about 2 seconds and 160 MB. The time grows with the
-pieces that are attached, so reattaching a file of 1,000 pieces a million times takes 9 seconds.
-Withdrawing or reopening a draft goes through all of its pieces too, so a million of those on a
-draft of 1,000 pieces take 7 seconds.
+## Time and memory
+
+With 19 million pieces on eight nodes and four cores, making the city takes about 4 seconds and
+1.4 GB, and a round takes about half a second. A city that's too large for memory ends the run with
+the exit code 102.
+
+A history of a million events with files of a few pieces takes about 2 seconds and 160 MB. The time
+grows with the pieces that are attached, so reattaching a file of 1,000 pieces a million times takes
+9 seconds. Withdrawing or reopening a draft goes through all of its pieces too, so a million of
+those on a draft of 1,000 pieces take 7 seconds. If such a draft also keeps growing, the time grows
+with the square of the events.
 
 ## What's proved
 
-These hold for the whole simulation, from `main` down, with any options and any history. They go by
-the office's own record of drafts and files. That a history's events get into that record correctly
-is only tested, and so is printing the results. The claims are on `City` in src/city.stet and on
-`Simulation.run_round` in src/simulation.stet.
+These rules are proved for the whole simulation, with any options and any history.
 
-- No live piece is discarded, however small the filter and whatever part it covers. Every piece of a
-  published submission or an open draft is on its node after each upload, delivery and step of a
-  sweep.
-- A piece that's uploaded or reattached during a round is on its node when that round ends, even if
-  its draft has been withdrawn by then. So is every piece of a draft that's reopened in the round.
-- A node only sweeps against a filter that's addressed to it and is from the current round, whether
-  the network flips a bit, or cuts short, misdirects, delays or drops a message.
+1. **No live piece is discarded,** however small the filter and whatever part it covers. Every live
+   piece is on its node after each upload, delivery and step of a sweep.
+2. **New work is spared.** A piece that's uploaded or reattached during a round, or whose draft is
+   reopened in it, is on its node when that round ends, even if the draft is withdrawn by then.
+3. **A damaged, outdated or misaddressed filter deletes nothing.** A node only sweeps against its
+   own filter from the current round, whether the network flips a bit, or cuts short, misdirects,
+   delays or drops a message.
+4. **A round's messages together never exceed the budget.**
+5. **No node is passed over for ever.** If the budget is at least 50, a node on which the office
+   keeps counting garbage is sent a filter within ten rounds for each node in the city, which is 80
+   rounds with eight nodes. The network may still mishandle that filter.
+6. **Each round's counts of live pieces and of garbage are true** of what each node holds.
+
+Some smaller rules are proved too:
+
 - No two rounds' filters have the same hashing seed. Nor do any two filters from runs with different
-  `--seed`s below 4,294,967,296, by `seeds_share_no_hashing` in src/office.stet.
-- The messages that are sent in a round together never exceed the budget.
-- If the budget is at least 50, a node on which the office keeps counting garbage is sent a filter
-  within ten rounds for each node in the city. The network may still mishandle it.
-- Each round's counts of live pieces and of garbage are true of what each node holds.
-- A history's line is refused if it has a control character other than a tab. This claim is on
-  `Parser.add_line` in src/history.stet. That the refusal doesn't print it is only tested.
-- For `--list`, exactly one move is recorded each time a piece leaves a node or comes back, and none
-  otherwise. Each is passed on for printing once, in order of piece.
-- The pieces that are passed on for `Left` are just those that are on their nodes and aren't live,
-  once each and in order.
+  `--seed`s below 4,294,967,296.
+- No submission loses a file, only an open draft gains one, and a published one never changes. A
+  reopened draft has exactly the files that it had, and made-up residents never reopen one.
+- A message reads back as it was written, and its filter is partial exactly as described above. A
+  node accepts it if, and only if, it's undamaged, addressed to that node, unexpired, and from a
+  later round than any that the node has accepted before.
+- A history's line is refused if it has a control character other than a tab. Its events are in
+  order of time, and none is left over for a later round than its own.
+- For `--list`, a record is made each time that a piece leaves a node or comes back, and at no other
+  time. Each record is passed on for printing once, in order of piece, and so is just the garbage
+  that's left at the end.
 
-They rest on these, which are proved too. A piece is *recent* if, by its node's clock, it was last
-stored no earlier than the round's start less the clock error.
+The proofs have these limits:
 
-- A history's events are in order of time, and none is left over for a later round than its own.
-- Attaching a piece stores it anew, at the time that its node's clock shows, and no clock is ever
-  further out than the stated error. Reopening a draft makes each of its pieces recent, too. In both
-  cases, it's assumed that the resident can upload again any piece that has been swept.
-- When marking ends, every live piece is either marked or recent. A node's filter keeps all of its
-  marked pieces, and the node spares the recent ones, even on the slowest clock.
-- A filter is partial exactly when its table has fewer bits than its node has marked pieces. Any
-  other filter covers every piece.
-- No submission loses an attachment, only an open draft gains one, and a published one never
-  changes.
-- A reopened draft is open, with exactly the files that it had when it was withdrawn, and reopening
-  it changes no other submission. Made-up residents never reopen a draft.
-- A message reads back as it was written, including what it covers. It's refused if just one of its
-  bytes is changed, or if it's cut short or lengthened. Other damage is left to its checksum.
-- A node accepts a message if, and only if, it's well formed, passes its checksum, is addressed to
-  that node, hasn't expired, and is from a later round than any that the node has accepted before.
-- A node only discards a piece if it has accepted a filter that hasn't expired, the piece is in the
-  filter's part, the filter doesn't keep it, and it isn't recent. Within the stated clock error, a
-  filter can't discard anything once the next round begins.
-
-The proofs don't rule out a crash, except in src/bloom.stet and src/message.stet. Nowhere do they
-rule out a run that never ends, or that runs out of memory.
-
-## What's only tested or checked
-
-- That anything is collected at all, since a node that never discarded would keep every rule above.
-  Tests show that a node discards the garbage that its filter doesn't keep, that filters make as few
-  mistakes as theory says, and that a new seed makes different ones.
-- That different `--seed`s leave unrelated garbage, and that larger ones share no hashing either.
-- Which pieces are in a partial filter's part: that it's small enough to be useful, and that every
-  piece is covered in the end, at even or uneven gaps. That comes by chance, so it has no deadline.
-- That the budget is divided well, though it isn't always the best split. On the default city with
-  no new submissions or faults, a year at 2K leaves each node under 3% of its garbage. On a small
-  budget, garbage that's reattached every round can still draw all the bytes that the turns leave.
-- The order of the turns, and the size of the table that a turn gives.
-- That the simulation is as hard as it says: clocks disagree up to the stated error, residents are
-  active while the nodes sweep, and the network mishandles its share of the messages.
-- That the options reach the simulation, and that the report adds up and prints its numbers
-  properly. The `bytes sent`, `discarded`, `missed` and `filters` columns are only tested.
-- That a history's lines become the right drafts, files and events, that bad ones are refused, and
-  that each event is played in its place among the steps of marking and sweeping.
-- That the list prints the moves and the garbage that it's passed: in the right round, under the
-  right names, and with a piece's moves in the order they happened. Generated histories are also
-  checked against a plain model, in src/history_model.tests.
-- Every run also checks each discarded piece against reference counts that the office and the nodes
-  never see. Those counts are proved to agree with the catalog. That a loss would be counted,
-  reported and end the run with 1 is tested, by slipping a node a forged filter.
-- A change to more than one byte, which this network never makes, is left to a CRC-64. That catches
+- They assume that a resident can always upload a swept piece again, on reattaching its file or
+  reopening its draft. They also rest on every clock being within the stated error, which the
+  simulated clocks are proved to be.
+- They go by the office's own record of drafts and files, and they stop short of printing.
+- A message is proved to be refused if just one of its bytes is changed, or if it's cut short or
+  lengthened. Other damage, which this network never does, is left to a CRC-64. That catches
   accidents, and not forgeries.
+- They don't rule out a crash, except in src/bloom.stet and src/message.stet. Nowhere do they rule
+  out a run that never ends, or that runs out of memory.
+
+The main claims are on `City` in src/city.stet and on `Simulation.run_round` in src/simulation.stet.
+The one about different seeds is in src/office.stet, and the one about control characters is in
+src/parser.stet. The message format is at the top of src/message.stet.
+
+## What's only tested
+
+**That anything is collected at all is only tested,** since a node that never discarded would keep
+every rule above. Tests show that a node discards the garbage that its filter doesn't keep, that
+filters make as few mistakes as theory says, and that a new seed makes different ones. They also
+show that different `--seed`s leave unrelated garbage, and that larger ones share no hashing either.
+
+**How well a small budget is used is only tested.** That covers the division of the budget, which
+isn't always the best split, the order of the turns, and the size of a turn's table. On the default
+city with no new submissions or faults, a year at 2K leaves each node under 3% of its garbage. But
+garbage that's reattached every round can still draw all the bytes that the turns leave. Tests also
+show that a partial filter's part is small enough to be useful, and that every piece is covered in
+the end, at even or uneven gaps. That comes by chance, so it has no deadline.
+
+**Reading the input is only tested.** Tests show that the options reach the simulation, that a
+history's lines become the right drafts, files and events in the office's record, and that each
+event is played in its place among the steps of marking and sweeping. They also show that bad lines
+are refused, and that a refusal doesn't print a control character.
+
+**Printing is only tested.** That covers how the report adds up and prints its numbers, and all of
+its `bytes sent`, `discarded`, `missed` and `filters` columns. It also covers whether `--list`
+prints each line in the right round and under the right names, with a piece's lines in the order
+they happened. Generated histories are checked against a plain model, in src/history_model.tests.
+
+**That the simulation is as hard as it says is only tested.** Tests show that clocks disagree up to
+the stated error, that residents are active while the nodes sweep, and that the network mishandles
+its share of the messages.
+
+Every run also checks each discarded piece against reference counts that the office and the nodes
+never see. Those counts are proved to agree with the office's record. That a loss would be counted,
+reported and end the run with 1 is tested, by slipping a node a forged filter.
