@@ -92,7 +92,9 @@ pub spec fn References.has_changed_by(
 ) -> Bool {
   @usage.size == before.usage.size and every piece, usage in before.usage {
     if attachment.has(piece) {
-      if usage.holders() + change >= 0 { @counts(piece, usage.holders() + change) }
+      if change > 0 or before.counts(piece, usage.holders()) {
+        @counts(piece, usage.holders() + change)
+      }
     } else {
       @usage[piece] == usage
     }
