@@ -163,8 +163,8 @@ Some smaller rules are proved too:
 - No submission loses a file, only an open draft gains one, and a published one never changes. A
   reopened draft has exactly the files that it had, and made-up residents never reopen one.
 - A message reads back as it was written, and its filter is partial exactly as described above. A
-  node accepts it if, and only if, it's undamaged, addressed to that node, unexpired, and from a
-  later round than any that the node has accepted before.
+  node accepts it if, and only if, it's well formed, passes its checksum, is addressed to that node,
+  hasn't expired, and is from a later round than any that the node has accepted before.
 - A history's line is refused if it has a control character other than a tab. Its events are in
   order of time, and none is left over for a later round than its own.
 - For `--list`, a record is made each time that a piece leaves a node or comes back, and at no other
