@@ -25,7 +25,8 @@ pub type City {
   }
 
   // The counts that judge the sweeps agree with the catalog.
-  claim @references.agrees_with(@catalog)
+  claim @references.piece_count() == @catalog.homes.size
+  claim every piece, _ in @catalog.homes { @references.counts(piece, @catalog.holders(piece)) }
 
   // Each node is in its own place, and its clock is within the stated error.
   claim every id, site in @sites {
